@@ -1,0 +1,102 @@
+// A box at any tilt, which is shrunk onto some points until each face touches one.
+
+import arrays
+import ./frame { Frame, Vector }
+
+// A box is stored as the very numbers that its points were measured by, and not as a center and a
+// size, which would have to be rounded. So `contains` needs no margin.
+pub type Cuboid { origin: Vector, slabs: [Slab; 3] }
+
+// The space between two opposite faces, which are at the heights `low` and `high` along the axis.
+// `lowest` and `highest` are the indexes of the points that they rest on.
+type Slab { axis: Vector, low: F64, high: F64, lowest: Int, highest: Int }
+
+// One side of a box. The normal points outward, and `point` is the index of a point that touches
+// it.
+pub data Face { center: Vector, normal: Vector, point: Int }
+
+// Returns the smallest box with these axes that holds the points. The origin should be near them,
+// so that no precision is lost when they're far from zero.
+pub fn around(points: [Vector], origin: Vector, axes: Frame) -> Cuboid {
+  require not points.is_empty()
+
+  Cuboid {
+    origin,
+    slabs: [
+      slab_around(points, origin, axes[0]),
+      slab_around(points, origin, axes[1]),
+      slab_around(points, origin, axes[2]),
+    ],
+  }
+}
+
+// Of points that are equally far out, the first is named, so that a repeat never is.
+fn slab_around(points: [Vector], origin: Vector, axis: Vector) -> Slab {
+  require not points.is_empty()
+
+  first = height(points[0], origin, axis)
+  var slab = Slab { axis, low: first, high: first, lowest: 0, highest: 0 }
+  for index, point in points {
+    level = height(point, origin, axis)
+    if level.is_nan() { panic("a box's points and axes are finite") }
+    if level < slab.low { (slab.low, slab.lowest) = (level, index) }
+    if level > slab.high { (slab.high, slab.highest) = (level, index) }
+  }
+
+  slab
+}
+
+fn height(point: Vector, origin: Vector, axis: Vector) -> F64 { axis.dot(point - origin) }
+
+// Whether the point is inside the box or on its surface.
+pub fn Cuboid.contains(self, point: Vector) -> Bool {
+  @slabs.all(slab => slab.low <= height(point, @origin, slab.axis) <= slab.high)
+}
+
+// The directions of the box's edges: three unit vectors at right angles, in right-handed order.
+pub fn Cuboid.axes(self) -> Frame { [@slabs[0].axis, @slabs[1].axis, @slabs[2].axis] }
+
+// The box's full length along each of its axes.
+pub fn Cuboid.size(self) -> [F64; 3] { arrays.map(@slabs, slab => slab.high - slab.low) }
+
+// The same three lengths with the longest first, as a parcel's are given.
+pub fn Cuboid.dimensions(self) -> [F64; 3] {
+  var sides = @size()
+  sides.sort_by(side => -side)
+  sides
+}
+
+pub fn Cuboid.volume(self) -> F64 {
+  sides = @size()
+  sides[0] * sides[1] * sides[2]
+}
+
+pub fn Cuboid.center(self) -> Vector { @point_at([0.5, 0.5, 0.5]) }
+
+// Bit i of a corner's index says whether it's at the far end of axis i.
+pub fn Cuboid.corners(self) -> List<Vector> {
+  List.filled_by(8, index => @point_at([F64(index % 2), F64(index / 2 % 2), F64(index / 4)]))
+}
+
+// The six faces, in the order of the axes. The face that an axis points away from comes first.
+pub fn Cuboid.faces(self) -> [Face; 6] {
+  [a, b, c] = @slabs
+  [
+    Face { center: @point_at([0.0, 0.5, 0.5]), normal: -a.axis, point: a.lowest },
+    Face { center: @point_at([1.0, 0.5, 0.5]), normal: a.axis, point: a.highest },
+    Face { center: @point_at([0.5, 0.0, 0.5]), normal: -b.axis, point: b.lowest },
+    Face { center: @point_at([0.5, 1.0, 0.5]), normal: b.axis, point: b.highest },
+    Face { center: @point_at([0.5, 0.5, 0.0]), normal: -c.axis, point: c.lowest },
+    Face { center: @point_at([0.5, 0.5, 1.0]), normal: c.axis, point: c.highest },
+  ]
+}
+
+// Returns the point that's these fractions of the way along the three axes.
+fn Cuboid.point_at(self, fractions: [F64; 3]) -> Vector {
+  var offset = Vector.zero()
+  for i, slab in @slabs {
+    offset += slab.axis * (slab.low + (slab.high - slab.low) * fractions[i])
+  }
+
+  @origin + offset
+}
