@@ -3,6 +3,8 @@
 pub module
 
 import vectors { Vec3 }
+import ./search/boxes
+import ./search/cloud { Cloud }
 import ./shapes/cuboid
 import ./shapes/frame
 
@@ -25,11 +27,33 @@ Problem is Shown {
   }
 }
 
+pub data BoxFit {
+  box: Cuboid,
+  // A length this short may be nothing but rounding, given how large the coordinates are.
+  rounding: F64,
+}
+
+// Returns a snug box around the points, tilted if that makes it smaller.
+pub fn fit_box<T>(points: [T], position: fn(T) -> Vec3<F64>) -> BoxFit fails Problem {
+  positions = points.map(point => position(point))
+  check(positions)
+  cloud = Cloud(positions)
+  upright = cuboid.around(positions, cloud.origin, frame.upright)
+  tilted = cuboid.around(positions, cloud.origin, boxes.best_frame(cloud))
+  box = if is_worth_tilting(tilted, upright, cloud.rounding) { tilted } else { upright }
+  BoxFit { box, rounding: cloud.rounding }
+}
+
 // Returns the smallest box around the points whose edges run along x, y and z.
 pub fn fit_upright_box<T>(points: [T], position: fn(T) -> Vec3<F64>) -> Cuboid fails Problem {
   positions = points.map(point => position(point))
   check(positions)
-  cuboid.around(positions, positions[0], frame.upright)
+  cuboid.around(positions, Cloud(positions).origin, frame.upright)
+}
+
+// A tilt that only gains in the last few digits would trade exact axes for noise.
+fn is_worth_tilting(tilted: Cuboid, upright: Cuboid, rounding: F64) -> Bool {
+  cuboid.room(tilted.size(), rounding) < cuboid.room(upright.size(), rounding) * (1.0 - 1e-12)
 }
 
 fn check(positions: [Vec3<F64>]) fails Problem {

@@ -71,6 +71,12 @@ pub fn Cuboid.volume(self) -> F64 {
   sides[0] * sides[1] * sides[2]
 }
 
+// The volume of a box with these sides, if none were shorter than `rounding`. Boxes are compared by
+// this. Flat ones then go by their area and straight ones by their length, and not by noise.
+pub fn room(sides: [F64; 3], rounding: F64) -> F64 {
+  max(sides[0], rounding) * max(sides[1], rounding) * max(sides[2], rounding)
+}
+
 pub fn Cuboid.center(self) -> Vector { @point_at([0.5, 0.5, 0.5]) }
 
 // Bit i of a corner's index says whether it's at the far end of axis i.

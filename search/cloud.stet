@@ -1,0 +1,34 @@
+// The points in the form that the searches use.
+
+import ../shapes/frame { Vector }
+
+// The volume of anything smaller would be too small for an F64.
+const min_rounding = 1e-100
+
+// The origin, the offsets and the rounding depend only on which positions there are, and not on
+// their order or how often they come. So neither can affect a search.
+pub type Cloud {
+  // The lowest corner of the upright box.
+  pub readonly origin: Vector,
+  // Each position once, measured from the origin.
+  pub readonly offsets: List<Vector>,
+  // A length this short may be nothing but rounding, in the input or in our own arithmetic.
+  pub readonly rounding: F64,
+}
+
+pub fn Cloud.new(positions: [Vector]) -> Cloud {
+  require not positions.is_empty()
+
+  // Adding zero turns -0 into 0, so that it doesn't matter which of the two is kept.
+  var offsets = positions.map(position => position + Vector.zero())
+  offsets.sort_by(position => (position.x, position.y, position.z))
+  offsets.dedup()
+
+  var low = offsets[0], high = offsets[0]
+  for position in offsets { (low, high) = (low.min(position), high.max(position)) }
+  for edit position in offsets { position -= low }
+
+  magnitude = max(low.max_abs_component(), high.max_abs_component())
+  rounding = F64.epsilon() * (8.0 * magnitude + 32.0 * (high - low).length())
+  Cloud { origin: low, offsets, rounding: max(rounding, min_rounding) }
+}

@@ -1,0 +1,69 @@
+import snug { Cuboid }
+import vectors { vec3 }
+import ./samples { GridPoint, Placement, Point, brick, placed, tilted }
+
+test "a tilted brick gets its own dimensions" {
+  box = snug.fit_box(tilted(brick(2.0, 7.0, 3.0), each(0..10)), p => p).box
+  for i, side in [7.0, 3.0, 2.0] { expect (box.dimensions()[i] - side).abs() < 1e-12 }
+}
+
+test "a box that gains nothing by tilting stays exactly upright" {
+  points = brick(2.0, each(2.0, 0.3, 0.0), each(2.0, 0.0))
+  expect snug.fit_box(points, p => p).box == snug.fit_upright_box(points, p => p)
+}
+
+test "a slightly tilted box has axes near x, y and z" {
+  points =
+    brick(1.0, 2.0, 5.0).map(p => vec3(p.x * 0.96 - p.z * 0.28, p.y, p.x * 0.28 + p.z * 0.96))
+  axes = snug.fit_box(points, p => p).box.axes()
+  for i, axis in [vec3(0.96, 0.0, 0.28), vec3(0.0, 1.0, 0.0), vec3(-0.28, 0.0, 0.96)] {
+    expect (axes[i] - axis).length() < 1e-12
+  }
+}
+
+test "a box holds its points, rests on them, and is no larger than upright" (
+  first: GridPoint,
+  rest: List<GridPoint>,
+  placement: Placement,
+) {
+  points = placed([first] + rest, placement)
+  fit = snug.fit_box(points, p => p)
+  expect points.all(point => fit.box.contains(point))
+  expect_true_box(fit.box, points, fit.rounding)
+
+  ranges = [0, 1, 2].map(axis => {
+    levels = points.map(point => point.component(axis))
+    max((levels.max() else 0.0) - (levels.min() else 0.0), fit.rounding)
+  })
+
+  expect fit.box.volume() <= ranges[0] * ranges[1] * ranges[2]
+}
+
+// Checks the box as a caller would rebuild it, from its center, axes and size.
+fn expect_true_box(box: Cuboid, points: [Point], rounding: F64) {
+  [u, v, w] = box.axes()
+  expect (u.length() - 1.0).abs() < 1e-14 and (v.length() - 1.0).abs() < 1e-14
+  expect u.dot(v).abs() < 1e-14 and (u.cross(v) - w).length() < 1e-14
+
+  for i, axis in box.axes() {
+    expect points.all(p => axis.dot(p - box.center()).abs() <= box.size()[i] / 2.0 + rounding)
+  }
+
+  for face in box.faces() {
+    expect face.normal.dot(points[face.point] - face.center).abs() <= rounding
+    expect points.all(point => face.normal.dot(point - face.center) <= rounding)
+  }
+}
+
+test "repeats and order don't change a box" (
+  first: GridPoint,
+  rest: List<GridPoint>,
+  placement: Placement,
+  picks: List<u8>,
+) {
+  points = placed([first] + rest, placement)
+  repeats = picks.map(pick => points[Int(pick) % points.size])
+  fit = snug.fit_box(points, p => p)
+  expect snug.fit_box(points + repeats, p => p) == fit
+  expect snug.fit_box(repeats + points.reversed(), p => p).box.corners() == fit.box.corners()
+}

@@ -1,0 +1,47 @@
+// Points for the tests. None of this uses the package's own geometry.
+
+import random { Rng }
+import vectors { Vec3, vec3 }
+
+pub type Point = Vec3<F64>
+
+// A generated point. The grid is small, so that ties, repeats and flat sets come up often.
+pub data GridPoint { x: Step, y: Step, z: Step }
+pub type Step = Int where -4 <= it <= 4
+
+// Where a generated set is put. It's stretched along each axis, tilted, moved and then scaled.
+pub data Placement {
+  stretch: [Exponent; 3],
+  tilt: u8?,
+  distance: Exponent?,
+  scale: Int where -320 <= it <= 80,
+}
+
+pub type Exponent = Int where -9 <= it <= 9
+
+pub fn placed(grid: [GridPoint], placement: Placement) -> List<Point> {
+  [x, y, z] = placement.stretch
+  var points = grid.map(p => vec3(F64(p.x) * ten(x), F64(p.y) * ten(y), F64(p.z) * ten(z)))
+  if placement.tilt is some(seed) { points = tilted(points, seed) }
+  shift = vec3(0.3, -0.7, 0.9) * (placement.distance.map(n => ten(n)) else 0.0)
+  points.map(point => (point + shift) * ten(placement.scale))
+}
+
+fn ten(exponent: Int) -> F64 { (10.0).pow(F64(exponent)) }
+
+// Turns the points about zero, by a rotation that the seed picks.
+pub fn tilted(points: [Point], seed: Int) -> List<Point> {
+  var rng = random.new(seed)
+  (first, second) = (direction(edit rng), direction(edit rng))
+  points.map(point => mirrored(mirrored(point, first), second))
+}
+
+fn mirrored(point: Point, normal: Point) -> Point { point - normal * (2.0 * normal.dot(point)) }
+
+pub fn direction(edit rng: Rng) -> Point {
+  vec3(rng.normal(), rng.normal(), rng.normal()).normalize() else panic("three zeros in a row")
+}
+
+pub fn brick(length: F64, width: F64, height: F64) -> List<Point> {
+  List.filled_by(8, i => vec3(F64(i % 2) * length, F64(i / 2 % 2) * width, F64(i / 4) * height))
+}
