@@ -27,21 +27,38 @@ Problem is Shown {
   }
 }
 
+// How many dimensions the points fill.
+pub type Layout = single_point | straight | flat | solid
+
+// How far a point may be from a surface and still touch it, and how thick points may be and still
+// be flat or straight. It's for noisy points, and never changes the box itself.
+pub type Tolerance = F64 where it >= 0.0
+
 pub data BoxFit {
   box: Cuboid,
-  // A length this short may be nothing but rounding, given how large the coordinates are.
-  rounding: F64,
+  layout: Layout,
+  // The indexes of the points that touch the box, in rising order. A repeat isn't listed again.
+  touching: List<Int>,
+  // The tolerance that was used. It's the caller's, or what rounding calls for if that's more.
+  tolerance: F64,
 }
 
 // Returns a snug box around the points, tilted if that makes it smaller.
-pub fn fit_box<T>(points: [T], position: fn(T) -> Vec3<F64>) -> BoxFit fails Problem {
+pub fn fit_box<T>(points: [T], position: fn(T) -> Vec3<F64>, tolerance: Tolerance = 0.0) -> BoxFit
+    fails Problem {
   positions = points.map(point => position(point))
   check(positions)
   cloud = Cloud(positions)
   upright = cuboid.around(positions, cloud.origin, frame.upright)
   tilted = cuboid.around(positions, cloud.origin, boxes.best_frame(cloud))
   box = if is_worth_tilting(tilted, upright, cloud.rounding) { tilted } else { upright }
-  BoxFit { box, rounding: cloud.rounding }
+  margin = max(tolerance, cloud.rounding)
+  BoxFit {
+    box,
+    layout: layout_of(box, margin),
+    touching: cloud.indexes_where(index => box.clearance(positions[index]) <= margin),
+    tolerance: margin,
+  }
 }
 
 // Returns the smallest box around the points whose edges run along x, y and z.
@@ -54,6 +71,15 @@ pub fn fit_upright_box<T>(points: [T], position: fn(T) -> Vec3<F64>) -> Cuboid f
 // A tilt that only gains in the last few digits would trade exact axes for noise.
 fn is_worth_tilting(tilted: Cuboid, upright: Cuboid, rounding: F64) -> Bool {
   cuboid.room(tilted.size(), rounding) < cuboid.room(upright.size(), rounding) * (1.0 - 1e-12)
+}
+
+fn layout_of(box: Cuboid, tolerance: F64) -> Layout {
+  match box.size().count(side => side > tolerance) {
+    0 => :single_point
+    1 => :straight
+    2 => :flat
+    else => :solid
+  }
 }
 
 fn check(positions: [Vec3<F64>]) fails Problem {

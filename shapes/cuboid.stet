@@ -53,6 +53,16 @@ pub fn Cuboid.contains(self, point: Vector) -> Bool {
   @slabs.all(slab => slab.low <= height(point, @origin, slab.axis) <= slab.high)
 }
 
+// How far the point is from the nearest face, if it's inside. It's negative for a point outside.
+pub fn Cuboid.clearance(self, point: Vector) -> F64 {
+  [a, b, c] = arrays.map(@slabs, slab => {
+    level = height(point, @origin, slab.axis)
+    min(level - slab.low, slab.high - level)
+  })
+
+  min(a, min(b, c))
+}
+
 // The directions of the box's edges: three unit vectors at right angles, in right-handed order.
 pub fn Cuboid.axes(self) -> Frame { [@slabs[0].axis, @slabs[1].axis, @slabs[2].axis] }
 

@@ -39,3 +39,17 @@ pub fn nearest_upright(frame: Frame) -> Frame {
     if edge.component(axis) < 0.0 { Vector.zero() - edge } else { edge }
   })
 }
+
+// How far the points reach along each of the frame's axes.
+pub fn sides(frame: Frame, points: [Vector]) -> [F64; 3] {
+  var low = [F64.infinity(); 3], high = [-F64.infinity(); 3]
+  for point in points {
+    for i in 0..3 {
+      level = frame[i].dot(point)
+      low[i] = if level < low[i] { level } else { low[i] }
+      high[i] = if level > high[i] { level } else { high[i] }
+    }
+  }
+
+  [high[0] - low[0], high[1] - low[1], high[2] - low[2]]
+}

@@ -1,10 +1,18 @@
 import snug { Cuboid }
 import vectors { vec3 }
-import ./samples { GridPoint, Placement, Point, brick, placed, tilted }
+import ./samples { GridPoint, Placement, Point, brick, on_grid, placed, tilted }
 
 test "a tilted brick gets its own dimensions" {
   box = snug.fit_box(tilted(brick(2.0, 7.0, 3.0), each(0..10)), p => p).box
   for i, side in [7.0, 3.0, 2.0] { expect (box.dimensions()[i] - side).abs() < 1e-12 }
+}
+
+test "a box names the points that touch it, and only the first at each position" {
+  corners = brick(4.0, 3.0, 2.0)
+  (inside, on_face, near_face) = (vec3(1.0, 1.0, 1.0), vec3(1.0, 1.0, 2.0), vec3(1.0, 1.0, 1.999))
+  points = tilted([inside, on_face, near_face, on_face] + corners + corners, each(0..5))
+  expect snug.fit_box(points, p => p).touching == [1, 4, 5, 6, 7, 8, 9, 10, 11]
+  expect snug.fit_box(points, p => p, 0.01).touching == [1, 2, 4, 5, 6, 7, 8, 9, 10, 11]
 }
 
 test "a box that gains nothing by tilting stays exactly upright" {
@@ -26,14 +34,16 @@ test "a box holds its points, rests on them, and is no larger than upright" (
   rest: List<GridPoint>,
   placement: Placement,
 ) {
-  points = placed([first] + rest, placement)
+  points = placed(on_grid([first] + rest), placement)
   fit = snug.fit_box(points, p => p)
   expect points.all(point => fit.box.contains(point))
-  expect_true_box(fit.box, points, fit.rounding)
+  expect_true_box(fit.box, points, fit.tolerance)
+
+  expect fit.box.faces().all(face => fit.touching.has(face.point))
 
   ranges = [0, 1, 2].map(axis => {
     levels = points.map(point => point.component(axis))
-    max((levels.max() else 0.0) - (levels.min() else 0.0), fit.rounding)
+    max((levels.max() else 0.0) - (levels.min() else 0.0), fit.tolerance)
   })
 
   expect fit.box.volume() <= ranges[0] * ranges[1] * ranges[2]
@@ -61,7 +71,7 @@ test "repeats and order don't change a box" (
   placement: Placement,
   picks: List<u8>,
 ) {
-  points = placed([first] + rest, placement)
+  points = placed(on_grid([first] + rest), placement)
   repeats = picks.map(pick => points[Int(pick) % points.size])
   fit = snug.fit_box(points, p => p)
   expect snug.fit_box(points + repeats, p => p) == fit

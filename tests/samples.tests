@@ -19,9 +19,13 @@ pub data Placement {
 
 pub type Exponent = Int where -9 <= it <= 9
 
-pub fn placed(grid: [GridPoint], placement: Placement) -> List<Point> {
+pub fn on_grid(grid: [GridPoint]) -> List<Point> {
+  grid.map(p => vec3(F64(p.x), F64(p.y), F64(p.z)))
+}
+
+pub fn placed(original: [Point], placement: Placement) -> List<Point> {
   [x, y, z] = placement.stretch
-  var points = grid.map(p => vec3(F64(p.x) * ten(x), F64(p.y) * ten(y), F64(p.z) * ten(z)))
+  var points = original.map(point => point.times(vec3(ten(x), ten(y), ten(z))))
   if placement.tilt is some(seed) { points = tilted(points, seed) }
   shift = vec3(0.3, -0.7, 0.9) * (placement.distance.map(n => ten(n)) else 0.0)
   points.map(point => (point + shift) * ten(placement.scale))
