@@ -40,16 +40,30 @@ pub fn nearest_upright(frame: Frame) -> Frame {
   })
 }
 
-// How far the points reach along each of the frame's axes.
-pub fn sides(frame: Frame, points: [Vector]) -> [F64; 3] {
-  var low = [F64.infinity(); 3], high = [-F64.infinity(); 3]
-  for point in points {
+// Turns the frame about `turn`, whose length is the tangent of half the angle (a Gibbs vector).
+pub fn turned(frame: Frame, turn: Vector) -> Frame {
+  factor = 2.0 / (1.0 + turn.length_squared())
+  arrays.map(frame, axis => axis + (turn.cross(axis) + turn.cross(turn.cross(axis))) * factor)
+}
+
+// The lowest and the highest of some points along an axis, and how far apart that puts them.
+pub data Span { lowest: Vector, highest: Vector, length: F64 }
+
+pub fn spans(frame: Frame, points: [Vector]) -> [Span; 3] {
+  require not points.is_empty()
+
+  var low = [F64.infinity(); 3], high = [-F64.infinity(); 3], lowest = [0; 3], highest = [0; 3]
+  for index, point in points {
     for i in 0..3 {
       level = frame[i].dot(point)
-      low[i] = if level < low[i] { level } else { low[i] }
-      high[i] = if level > high[i] { level } else { high[i] }
+      if level < low[i] { (low[i], lowest[i]) = (level, index) }
+      if level > high[i] { (high[i], highest[i]) = (level, index) }
     }
   }
 
-  [high[0] - low[0], high[1] - low[1], high[2] - low[2]]
+  arrays.filled_by(i => {
+    Span { lowest: points[lowest[i]], highest: points[highest[i]], length: high[i] - low[i] }
+  })
 }
+
+pub fn lengths(spans: [Span; 3]) -> [F64; 3] { arrays.map(spans, span => span.length) }
