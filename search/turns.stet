@@ -1,18 +1,50 @@
 // Makes a box smaller by turning it.
 
 import arrays
+import vectors { vec2 }
 import ../shapes/cuboid
 import ../shapes/frame { Frame, Vector }
 import ./descent { Slope }
+import ./outline
 
 // A start usually lies on a crease, where its gradient misleads. So the walk begins a little way
 // off, in a direction that no symmetry of the points is likely to share.
 const nudge = [0.0031, -0.0047, 0.0023]
 
-// Returns a frame whose box takes no more room than the start's.
+// Few starts still gain anything after their second round.
+const max_rounds = 4
+
+// Returns a frame whose box takes no more room than the start's. Small turns find the bottom of the
+// nearest dip, and a spin about each axis can then jump to a deeper one.
 pub fn refine(start: Frame, points: [Vector], rounding: F64) -> Frame {
-  next = descend(start, points, rounding)
-  if room(next, points, rounding) < room(start, points, rounding) { next } else { start }
+  var best = start, least_room = room(start, points, rounding)
+  for round in 0..max_rounds {
+    room_before = least_room
+    for axis in 0..3 {
+      spun = spin(best, axis, points, rounding)
+      spun_room = room(spun, points, rounding)
+      if spun_room < least_room { (best, least_room) = (spun, spun_room) }
+    }
+
+    if round > 0 and least_room > room_before * (1.0 - 1e-9) { break }
+    turned = descend(best, points, rounding)
+    turned_room = room(turned, points, rounding)
+    if turned_room < least_room { (best, least_room) = (turned, turned_room) }
+  }
+
+  best
+}
+
+// Returns the best of all the frames that share one axis with this one.
+fn spin(axes: Frame, axis: Int, points: [Vector], rounding: F64) -> Frame {
+  if freedom(frame.lengths(frame.spans(axes, points)), axis, rounding) == 0.0 { return axes }
+
+  (u, v) = (axes[(axis + 1) % 3], axes[(axis + 2) % 3])
+  direction = outline.best_direction(points.map(point => vec2(u.dot(point), v.dot(point))))
+  var spun = axes
+  spun[(axis + 1) % 3] = u * direction.x + v * direction.y
+  spun[(axis + 2) % 3] = v * direction.x - u * direction.y
+  spun
 }
 
 pub fn room(axes: Frame, points: [Vector], rounding: F64) -> F64 {
