@@ -3,15 +3,21 @@
 import ../shapes/frame { Frame }
 import ./cloud { Cloud }
 import ./extremes
+import ./sampling
 import ./spread
 import ./turns
 
 pub fn best_frame(cloud: Cloud) -> Frame {
   (points, rounding) = (cloud.offsets, cloud.rounding)
   starts = flattest(extremes.frames(points) + [spread.principal_axes(points), frame.upright], cloud)
-  refined = starts.map(start => turns.refine(start, points, rounding))
-  best = refined.min_by(axes => turns.room(axes, points, rounding))
-  frame.nearest_upright(best else panic("there's always a start"))
+  best = sampling.best_of(
+    starts,
+    refine: (axes, sample) => turns.refine(axes, sample, rounding),
+    room: (axes, sample) => turns.room(axes, sample, rounding),
+    supports: axes => frame.spans(axes, points).flat_map(span => [span.lowest, span.highest]),
+  )
+
+  frame.nearest_upright(best)
 }
 
 // Keeps the frames whose boxes have the fewest sides of any length. If the points are flat or

@@ -11,7 +11,6 @@ import ./outline
 // off, in a direction that no symmetry of the points is likely to share.
 const nudge = [0.0031, -0.0047, 0.0023]
 
-// Few starts still gain anything after their second round.
 const max_rounds = 4
 
 // Returns a frame whose box takes no more room than the start's. Small turns find the bottom of the

@@ -4,7 +4,7 @@
 import random
 import snug
 import vectors { vec3 }
-import ./samples { Point, tilted }
+import ./samples { Point, brick, direction, tilted }
 
 fn width(points: [Point], axis: Point) -> F64 {
   var low = F64.infinity(), high = -F64.infinity()
@@ -48,4 +48,42 @@ test "straight points get a box as long as they are" {
 test "a regular tetrahedron gets the cube that it was cut from" {
   corners = [vec3(0.0, 0.0, 0.0), vec3(1.0, 1.0, 0.0), vec3(1.0, 0.0, 1.0), vec3(0.0, 1.0, 1.0)]
   expect snug.fit_box(tilted(corners, each(0..20)), p => p).box.volume() < 1.0 + 1e-9
+}
+
+// The crowd would mislead a fit that only went by the spread.
+test "a brick is found around a crowd of points along its diagonal" {
+  var rng = random.new(7)
+  crowd = List.filled_by(3000, _ => {
+    along = 0.9 * rng.float()
+    vec3(5.0 * along + 0.4 * rng.float(), 3.0 * along + 0.2 * rng.float(), 2.0 * along + 0.1)
+  })
+
+  fit = snug.fit_box(tilted(crowd + brick(5.0, 3.0, 2.0), each(0..3)), p => p)
+  expect (fit.box.volume() - 30.0).abs() < 1e-9
+  expect fit.touching == List.filled_by(8, corner => 3000 + corner)
+}
+
+test "no box among thousands of random tilts is smaller" {
+  (seed, count) = (each(0..3), each(5, 20, 300))
+  var rng = random.new(seed * 1000 + count)
+  points = List.filled_by(count, _ => vec3(rng.normal() * 2.0, rng.normal(), rng.float()))
+  volume = snug.fit_box(points, p => p).box.volume()
+  for _ in 0..2000 {
+    u = direction(edit rng)
+    v = u.cross(direction(edit rng)).normalize() else continue
+    expect volume <= width(points, u) * width(points, v) * width(points, u.cross(v))
+  }
+}
+
+test "no slight turn makes a box smaller, counting points that the search never sampled" {
+  var rng = random.new(each(0..3))
+  points = List.filled_by(400, _ => direction(edit rng).times(vec3(3.0, 2.0, 1.0)))
+  box = snug.fit_box(points, p => p).box
+  for _ in 0..100 {
+    [first, second, _] = box.axes()
+    u = (first + direction(edit rng) * 1e-5).normalize() else continue
+    v = u.cross(second + direction(edit rng) * 1e-5).normalize() else continue
+    turned = width(points, u) * width(points, v) * width(points, u.cross(v))
+    expect box.volume() <= turned * (1.0 + 1e-9)
+  }
 }
