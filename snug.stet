@@ -34,31 +34,24 @@ pub type Layout = single_point | straight | flat | solid
 // be flat or straight. It's for noisy points, and never changes the box itself.
 pub type Tolerance = F64 where it >= 0.0
 
-pub data BoxFit {
-  box: Cuboid,
+// A box or a capsule, and what was learned of the points in it.
+pub data Fit<Shape> {
+  shape: Shape,
   layout: Layout,
-  // The indexes of the points that touch the box, in rising order. A repeat isn't listed again.
+  // The indexes of the points that touch the shape, in rising order. A repeat isn't listed again.
   touching: List<Int>,
-  // The tolerance that was used. It's the caller's, or what rounding calls for if that's more.
-  tolerance: F64,
+  // A length this short may be nothing but rounding, given how large the coordinates are.
+  rounding: F64,
 }
 
 // Returns a snug box around the points, tilted if that makes it smaller.
-pub fn fit_box<T>(points: [T], position: fn(T) -> Vec3<F64>, tolerance: Tolerance = 0.0) -> BoxFit
-    fails Problem {
-  positions = points.map(point => position(point))
-  check(positions)
-  cloud = Cloud(positions)
-  upright = cuboid.around(positions, cloud.origin, frame.upright)
-  tilted = cuboid.around(positions, cloud.origin, boxes.best_frame(cloud))
-  box = if is_worth_tilting(tilted, upright, cloud.rounding) { tilted } else { upright }
-  margin = max(tolerance, cloud.rounding)
-  BoxFit {
-    box,
-    layout: layout_of(box, margin),
-    touching: cloud.indexes_where(index => box.clearance(positions[index]) <= margin),
-    tolerance: margin,
-  }
+pub fn fit_box<T>(
+  points: [T],
+  position: fn(T) -> Vec3<F64>,
+  tolerance: Tolerance = 0.0,
+) -> Fit<Cuboid> fails Problem {
+  survey = Survey(points.map(point => position(point)), tolerance)
+  survey.box_fit(survey.snug_box)
 }
 
 // Returns the smallest box around the points whose edges run along x, y and z.
@@ -66,6 +59,53 @@ pub fn fit_upright_box<T>(points: [T], position: fn(T) -> Vec3<F64>) -> Cuboid f
   positions = points.map(point => position(point))
   check(positions)
   cuboid.around(positions, Cloud(positions).origin, frame.upright)
+}
+
+// The search places a surface to about this share of the shape's thickness. So a point that's this
+// near is one that holds the surface up, as much as the one that it was measured by.
+const search_precision = 1e-6
+
+// What every fit starts from. A capsule needs the snug box too, for its axes and the layout.
+type Survey {
+  positions: List<Vec3<F64>>,
+  cloud: Cloud,
+  upright_box: Cuboid,
+  snug_box: Cuboid,
+  // The caller's tolerance, or the rounding if that's more.
+  tolerance: F64,
+}
+
+fn Survey.new(take positions: List<Vec3<F64>>, tolerance: Tolerance) -> Survey fails Problem {
+  check(positions)
+  cloud = Cloud(positions)
+  upright = cuboid.around(positions, cloud.origin, frame.upright)
+  tilted = cuboid.around(positions, cloud.origin, boxes.best_frame(cloud))
+  Survey {
+    upright_box: upright,
+    snug_box: if is_worth_tilting(tilted, upright, cloud.rounding) { tilted } else { upright },
+    tolerance: max(tolerance, cloud.rounding),
+    positions,
+    cloud,
+  }
+}
+
+fn Survey.box_fit(self, box: Cuboid) -> Fit<Cuboid> {
+  @fit(box, box.dimensions()[2], point => box.clearance(point))
+}
+
+fn Survey.fit<Shape>(
+  self,
+  take shape: Shape,
+  thickness: F64,
+  clearance: fn(Vec3<F64>) -> F64,
+) -> Fit<Shape> {
+  margin = max(@tolerance, thickness * search_precision)
+  Fit {
+    shape,
+    layout: layout_of(@snug_box, @tolerance),
+    touching: @cloud.indexes_where(index => clearance(@positions[index]) <= margin),
+    rounding: @cloud.rounding,
+  }
 }
 
 // A tilt that only gains in the last few digits would trade exact axes for noise.

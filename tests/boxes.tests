@@ -3,7 +3,7 @@ import vectors { vec3 }
 import ./samples { GridPoint, Placement, Point, brick, on_grid, placed, tilted }
 
 test "a tilted brick gets its own dimensions" {
-  box = snug.fit_box(tilted(brick(2.0, 7.0, 3.0), each(0..10)), p => p).box
+  box = snug.fit_box(tilted(brick(2.0, 7.0, 3.0), each(0..10)), p => p).shape
   for i, side in [7.0, 3.0, 2.0] { expect (box.dimensions()[i] - side).abs() < 1e-12 }
 }
 
@@ -17,13 +17,13 @@ test "a box names the points that touch it, and only the first at each position"
 
 test "a box that gains nothing by tilting stays exactly upright" {
   points = brick(2.0, each(2.0, 0.3, 0.0), each(2.0, 0.0))
-  expect snug.fit_box(points, p => p).box == snug.fit_upright_box(points, p => p)
+  expect snug.fit_box(points, p => p).shape == snug.fit_upright_box(points, p => p)
 }
 
 test "a slightly tilted box has axes near x, y and z" {
   points =
     brick(1.0, 2.0, 5.0).map(p => vec3(p.x * 0.96 - p.z * 0.28, p.y, p.x * 0.28 + p.z * 0.96))
-  axes = snug.fit_box(points, p => p).box.axes()
+  axes = snug.fit_box(points, p => p).shape.axes()
   for i, axis in [vec3(0.96, 0.0, 0.28), vec3(0.0, 1.0, 0.0), vec3(-0.28, 0.0, 0.96)] {
     expect (axes[i] - axis).length() < 1e-12
   }
@@ -36,17 +36,17 @@ test "a box holds its points, rests on them, and is no larger than upright" (
 ) {
   points = placed(on_grid([first] + rest), placement)
   fit = snug.fit_box(points, p => p)
-  expect points.all(point => fit.box.contains(point))
-  expect_true_box(fit.box, points, fit.tolerance)
+  expect points.all(point => fit.shape.contains(point))
+  expect_true_box(fit.shape, points, fit.rounding)
 
-  expect fit.box.faces().all(face => fit.touching.has(face.point))
+  expect fit.shape.faces().all(face => fit.touching.has(face.point))
 
   ranges = [0, 1, 2].map(axis => {
     levels = points.map(point => point.component(axis))
-    max((levels.max() else 0.0) - (levels.min() else 0.0), fit.tolerance)
+    max((levels.max() else 0.0) - (levels.min() else 0.0), fit.rounding)
   })
 
-  expect fit.box.volume() <= ranges[0] * ranges[1] * ranges[2]
+  expect fit.shape.volume() <= ranges[0] * ranges[1] * ranges[2]
 }
 
 // Checks the box as a caller would rebuild it, from its center, axes and size.
@@ -75,5 +75,5 @@ test "repeats and order don't change a box" (
   repeats = picks.map(pick => points[Int(pick) % points.size])
   fit = snug.fit_box(points, p => p)
   expect snug.fit_box(points + repeats, p => p) == fit
-  expect snug.fit_box(repeats + points.reversed(), p => p).box.corners() == fit.box.corners()
+  expect snug.fit_box(repeats + points.reversed(), p => p).shape.corners() == fit.shape.corners()
 }

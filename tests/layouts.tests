@@ -58,13 +58,13 @@ test "a tolerance lets noisy points be flat, straight or single, and leaves the 
   )
 
   fit = snug.fit_box(points, p => p, tolerance)
-  expect fit.layout == layout and fit.tolerance == tolerance
-  expect fit.box == snug.fit_box(points, p => p).box
+  expect fit.layout == layout and fit.rounding < 1e-12
+  expect fit.shape == snug.fit_box(points, p => p).shape
 }
 
 test "one point gets a box of no size, whose every face names it" {
   fit = snug.fit_box([vec3(1.0, 2.0, 3.0); 3], p => p)
   expect fit.layout == :single_point and fit.touching == [0]
-  expect fit.box.center() == vec3(1.0, 2.0, 3.0) and fit.box.size() == [0.0, 0.0, 0.0]
-  expect fit.box.faces().all(face => face.point == 0)
+  expect fit.shape.center() == vec3(1.0, 2.0, 3.0) and fit.shape.size() == [0.0, 0.0, 0.0]
+  expect fit.shape.faces().all(face => face.point == 0)
 }

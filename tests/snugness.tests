@@ -33,21 +33,21 @@ test "flat points get the smallest rectangle" {
   var rng = random.new(seed)
   squeeze = each(1.0, 0.01)
   points = List.filled_by(3 + 4 * seed, _ => vec3(rng.normal(), rng.normal() * squeeze, 0.0))
-  [length, breadth, _] = snug.fit_box(tilted(points, seed), p => p).box.dimensions()
+  [length, breadth, _] = snug.fit_box(tilted(points, seed), p => p).shape.dimensions()
   expect (length * breadth / least_area(points) - 1.0).abs() < 1e-9
-  expect snug.fit_box(points, p => p).box.volume() == 0.0
+  expect snug.fit_box(points, p => p).shape.volume() == 0.0
 }
 
 test "straight points get a box as long as they are" {
   points = tilted([3.0, -1.0, 0.5, 9.0].map(x => vec3(x, 1.0, 2.0)), each(0..5))
-  [length, breadth, _] = snug.fit_box(points, p => p).box.dimensions()
+  [length, breadth, _] = snug.fit_box(points, p => p).shape.dimensions()
   expect (length - 10.0).abs() < 1e-13 and breadth < 1e-13
 }
 
 // This box lies along none of the points' faces or edges, and their spread is the same every way.
 test "a regular tetrahedron gets the cube that it was cut from" {
   corners = [vec3(0.0, 0.0, 0.0), vec3(1.0, 1.0, 0.0), vec3(1.0, 0.0, 1.0), vec3(0.0, 1.0, 1.0)]
-  expect snug.fit_box(tilted(corners, each(0..20)), p => p).box.volume() < 1.0 + 1e-9
+  expect snug.fit_box(tilted(corners, each(0..20)), p => p).shape.volume() < 1.0 + 1e-9
 }
 
 // The crowd would mislead a fit that only went by the spread.
@@ -59,7 +59,7 @@ test "a brick is found around a crowd of points along its diagonal" {
   })
 
   fit = snug.fit_box(tilted(crowd + brick(5.0, 3.0, 2.0), each(0..3)), p => p)
-  expect (fit.box.volume() - 30.0).abs() < 1e-9
+  expect (fit.shape.volume() - 30.0).abs() < 1e-9
   expect fit.touching == List.filled_by(8, corner => 3000 + corner)
 }
 
@@ -67,7 +67,7 @@ test "no box among thousands of random tilts is smaller" {
   (seed, count) = (each(0..3), each(5, 20, 300))
   var rng = random.new(seed * 1000 + count)
   points = List.filled_by(count, _ => vec3(rng.normal() * 2.0, rng.normal(), rng.float()))
-  volume = snug.fit_box(points, p => p).box.volume()
+  volume = snug.fit_box(points, p => p).shape.volume()
   for _ in 0..2000 {
     u = direction(edit rng)
     v = u.cross(direction(edit rng)).normalize() else continue
@@ -78,7 +78,7 @@ test "no box among thousands of random tilts is smaller" {
 test "no slight turn makes a box smaller, counting points that the search never sampled" {
   var rng = random.new(each(0..3))
   points = List.filled_by(400, _ => direction(edit rng).times(vec3(3.0, 2.0, 1.0)))
-  box = snug.fit_box(points, p => p).box
+  box = snug.fit_box(points, p => p).shape
   for _ in 0..100 {
     [first, second, _] = box.axes()
     u = (first + direction(edit rng) * 1e-5).normalize() else continue
@@ -86,4 +86,14 @@ test "no slight turn makes a box smaller, counting points that the search never 
     turned = width(points, u) * width(points, v) * width(points, u.cross(v))
     expect box.volume() <= turned * (1.0 + 1e-9)
   }
+}
+
+// A smallest box has two faces that lie along an edge of the hull (O'Rourke, 1985), which makes
+// eight contacts. Its three degrees of freedom allow one more, unless the points are specially
+// placed.
+test "every point that holds a box up is listed as touching, and not only one for each face" {
+  var rng = random.new(each(0..5))
+  points = List.filled_by(300, _ => direction(edit rng).times(vec3(3.0, 2.0, 1.0)))
+  fit = snug.fit_box(points, p => p)
+  expect 8 <= fit.touching.size <= 9
 }
