@@ -1,0 +1,58 @@
+// A cylinder with a half ball on each end.
+
+import math { pi }
+import ./frame { Vector }
+
+// Everything within `radius` of the segment from `start` to `end`. If those are equal, it's a ball.
+pub type Capsule { pub readonly start: Vector, pub readonly end: Vector, pub readonly radius: F64 }
+
+// Returns the thinnest capsule about this segment that holds the points. They're measured just as
+// `contains` measures them, so it needs no margin.
+pub fn around(points: [Vector], start: Vector, end: Vector) -> Capsule {
+  require not points.is_empty()
+
+  var radius = 0.0
+  for point in points {
+    reach = distance(point, start, end)
+    if reach.is_nan() { panic("a capsule's points and ends are finite") }
+    if reach > radius { radius = reach }
+  }
+
+  Capsule { start, end, radius }
+}
+
+// Returns how far along the segment its nearest spot to the point is, from 0 to 1, and the vector
+// from that spot to the point.
+pub inline fn nearest(point: Vector, start: Vector, end: Vector) -> (F64, Vector) {
+  (offset, span) = (point - start, end - start)
+  (along, whole) = (offset.dot(span), span.length_squared())
+  fraction = if along <= 0.0 { 0.0 } else if along >= whole { 1.0 } else { along / whole }
+  (fraction, offset - span * fraction)
+}
+
+fn distance(point: Vector, start: Vector, end: Vector) -> F64 {
+  nearest(point, start, end).1.length()
+}
+
+pub fn volume_of(length: F64, radius: F64) -> F64 {
+  pi * radius * radius * (length + radius * (4.0 / 3.0))
+}
+
+// Whether the point is inside the capsule or on its surface.
+pub fn Capsule.contains(self, point: Vector) -> Bool { distance(point, @start, @end) <= @radius }
+
+// How far the point is from the surface. It's negative for a point outside.
+pub fn Capsule.clearance(self, point: Vector) -> F64 { @radius - distance(point, @start, @end) }
+
+pub fn Capsule.center(self) -> Vector { @start.mix(@end, 0.5) }
+
+// The unit vector from `start` to `end`, or none for a ball.
+pub fn Capsule.axis(self) -> Vector? { frame.unit(@end - @start) }
+
+// The length from `start` to `end`, which leaves out the round ends.
+pub fn Capsule.segment_length(self) -> F64 { (@end - @start).length() }
+
+// The length from tip to tip.
+pub fn Capsule.full_length(self) -> F64 { @segment_length() + 2.0 * @radius }
+
+pub fn Capsule.volume(self) -> F64 { volume_of(@segment_length(), @radius) }
