@@ -1,13 +1,16 @@
-// Fits boxes around points in three dimensions.
+// Fits boxes and capsules around points in three dimensions.
 
 pub module
 
 import vectors { Vec3 }
 import ./search/boxes
+import ./search/capsules
 import ./search/cloud { Cloud }
+import ./shapes/capsule
 import ./shapes/cuboid
 import ./shapes/frame
 
+pub type Capsule = capsule.Capsule
 pub type Cuboid = cuboid.Cuboid
 pub type Face = cuboid.Face
 
@@ -31,7 +34,7 @@ Problem is Shown {
 pub type Layout = single_point | straight | flat | solid
 
 // How far a point may be from a surface and still touch it, and how thick points may be and still
-// be flat or straight. It's for noisy points, and never changes the box itself.
+// be flat or straight. It's for noisy points, and never changes the shape itself.
 pub type Tolerance = F64 where it >= 0.0
 
 // A box or a capsule, and what was learned of the points in it.
@@ -52,6 +55,15 @@ pub fn fit_box<T>(
 ) -> Fit<Cuboid> fails Problem {
   survey = Survey(points.map(point => position(point)), tolerance)
   survey.box_fit(survey.snug_box)
+}
+
+// Returns a snug capsule around the points.
+pub fn fit_capsule<T>(
+  points: [T],
+  position: fn(T) -> Vec3<F64>,
+  tolerance: Tolerance = 0.0,
+) -> Fit<Capsule> fails Problem {
+  Survey(points.map(point => position(point)), tolerance).capsule_fit()
 }
 
 // Returns the smallest box around the points whose edges run along x, y and z.
@@ -91,6 +103,12 @@ fn Survey.new(take positions: List<Vec3<F64>>, tolerance: Tolerance) -> Survey f
 
 fn Survey.box_fit(self, box: Cuboid) -> Fit<Cuboid> {
   @fit(box, box.dimensions()[2], point => box.clearance(point))
+}
+
+fn Survey.capsule_fit(self) -> Fit<Capsule> {
+  (start, end) = capsules.best_ends(@cloud, @snug_box)
+  shape = capsule.around(@positions, start, end)
+  @fit(shape, 2.0 * shape.radius, point => shape.clearance(point))
 }
 
 fn Survey.fit<Shape>(

@@ -49,3 +49,16 @@ pub fn direction(edit rng: Rng) -> Point {
 pub fn brick(length: F64, width: F64, height: F64) -> List<Point> {
   List.filled_by(8, i => vec3(F64(i % 2) * length, F64(i / 2 % 2) * width, F64(i / 4) * height))
 }
+
+// Points on a capsule along z, from 0 to `length`: its two tips, and rings of six.
+pub fn pill(length: F64, radius: F64) -> List<Point> {
+  var points: List<Point> = [vec3(0.0, 0.0, -radius), vec3(0.0, 0.0, length + radius)]
+  for step in 0..6 {
+    angle = F64(step * 60).to_radians()
+    out = vec3(angle.cos(), angle.sin(), 0.0) * radius
+    for z in [0.0, length] { points.push(out + vec3(0.0, 0.0, z)) }
+    for z in [-0.6 * radius, length + 0.6 * radius] { points.push(out * 0.8 + vec3(0.0, 0.0, z)) }
+  }
+
+  points
+}
