@@ -47,6 +47,35 @@ pub data Fit<Shape> {
   rounding: F64,
 }
 
+pub type Wrapper = upright_box | tilted_box | capsule
+
+// All three wrappers around the same points.
+pub data Comparison {
+  upright_box: Fit<Cuboid>,
+  // This is the upright box again if no tilt helps.
+  tilted_box: Fit<Cuboid>,
+  capsule: Fit<Capsule>,
+  // The one that wastes the least room. A tie goes to the simpler: upright, then tilted.
+  tightest: Wrapper,
+}
+
+pub fn Comparison.volume(self, wrapper: Wrapper) -> F64 {
+  match wrapper {
+    :upright_box => @upright_box.shape.volume()
+    :tilted_box => @tilted_box.shape.volume()
+    :capsule => @capsule.shape.volume()
+  }
+}
+
+// Fits every wrapper, and says which wastes the least room.
+pub fn compare<T>(
+  points: [T],
+  position: fn(T) -> Vec3<F64>,
+  tolerance: Tolerance = 0.0,
+) -> Comparison fails Problem {
+  Survey(points.map(point => position(point)), tolerance).comparison()
+}
+
 // Returns a snug box around the points, tilted if that makes it smaller.
 pub fn fit_box<T>(
   points: [T],
@@ -99,6 +128,24 @@ fn Survey.new(take positions: List<Vec3<F64>>, tolerance: Tolerance) -> Survey f
     positions,
     cloud,
   }
+}
+
+fn Survey.comparison(self) -> Comparison {
+  capsule_fit = @capsule_fit()
+  Comparison {
+    upright_box: @box_fit(@upright_box),
+    tilted_box: @box_fit(@snug_box),
+    tightest: @tightest(capsule_fit.shape),
+    capsule: capsule_fit,
+  }
+}
+
+// The wrappers hold the same points, so the one that wastes least is the one of least volume. A box
+// around flat or straight points has none but for rounding, which a capsule mustn't win by.
+fn Survey.tightest(self, rival: Capsule) -> Wrapper {
+  has_volume = layout_of(@snug_box, @cloud.rounding) is :solid
+  if has_volume and rival.volume() < @snug_box.volume() { return :capsule }
+  if @snug_box == @upright_box { :upright_box } else { :tilted_box }
 }
 
 fn Survey.box_fit(self, box: Cuboid) -> Fit<Cuboid> {
