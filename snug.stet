@@ -70,18 +70,52 @@ pub fn Comparison.volume(self, wrapper: Wrapper) -> F64 {
 // Fits every wrapper, and says which wastes the least room.
 pub fn compare<T>(
   points: [T],
-  position: fn(T) -> Vec3<F64>,
+  position: pure fn(T) -> Vec3<F64>,
   tolerance: Tolerance = 0.0,
 ) -> Comparison fails Problem {
+  spec positions = points.map(point => position(point))
+
+  claim succeeds == is_measurable(positions)
+  claim if succeeds {
+    every point in positions {
+      result.upright_box.shape.contains(point)
+        and result.tilted_box.shape.contains(point)
+        and result.capsule.shape.contains(point)
+    }
+  }
+
+  claim if succeeds {
+    result.upright_box.shape.rests_on(positions) and result.tilted_box.shape.rests_on(positions)
+  }
+
+  claim if succeeds { identical(result.upright_box.shape.axes(), frame.upright) }
+  claim if succeeds {
+    is_no_larger(result.tilted_box.shape, result.upright_box.shape, result.tilted_box.rounding)
+  }
+
+  claim if succeeds { names_the_tightest(result) }
+
   Survey(points.map(point => position(point)), tolerance).comparison()
 }
 
 // Returns a snug box around the points, tilted if that makes it smaller.
 pub fn fit_box<T>(
   points: [T],
-  position: fn(T) -> Vec3<F64>,
+  position: pure fn(T) -> Vec3<F64>,
   tolerance: Tolerance = 0.0,
 ) -> Fit<Cuboid> fails Problem {
+  spec positions = points.map(point => position(point))
+
+  claim succeeds == is_measurable(positions)
+  claim if succeeds {
+    every point in positions { result.shape.contains(point) }
+  }
+
+  claim if succeeds { result.shape.rests_on(positions) }
+  claim if succeeds {
+    is_no_larger(result.shape, fit_upright_box(points, position), result.rounding)
+  }
+
   survey = Survey(points.map(point => position(point)), tolerance)
   survey.box_fit(survey.snug_box)
 }
@@ -89,14 +123,32 @@ pub fn fit_box<T>(
 // Returns a snug capsule around the points.
 pub fn fit_capsule<T>(
   points: [T],
-  position: fn(T) -> Vec3<F64>,
+  position: pure fn(T) -> Vec3<F64>,
   tolerance: Tolerance = 0.0,
 ) -> Fit<Capsule> fails Problem {
+  spec positions = points.map(point => position(point))
+
+  claim succeeds == is_measurable(positions)
+  claim if succeeds {
+    every point in positions { result.shape.contains(point) }
+  }
+
   Survey(points.map(point => position(point)), tolerance).capsule_fit()
 }
 
 // Returns the smallest box around the points whose edges run along x, y and z.
-pub fn fit_upright_box<T>(points: [T], position: fn(T) -> Vec3<F64>) -> Cuboid fails Problem {
+pub fn fit_upright_box<T>(points: [T], position: pure fn(T) -> Vec3<F64>) -> Cuboid fails Problem {
+  spec given = points.map(point => position(point))
+
+  claim succeeds == is_measurable(given)
+  claim if succeeds {
+    every point in given { result.contains(point) }
+  }
+
+  claim if succeeds {
+    result.rests_on(given) and identical(result.axes(), frame.upright)
+  }
+
   positions = points.map(point => position(point))
   check(positions)
   cuboid.around(positions, Cloud(positions).origin, frame.upright)
@@ -143,8 +195,8 @@ fn Survey.comparison(self) -> Comparison {
 // The wrappers hold the same points, so the one that wastes least is the one of least volume. A box
 // around flat or straight points has none but for rounding, which a capsule mustn't win by.
 fn Survey.tightest(self, rival: Capsule) -> Wrapper {
-  has_volume = layout_of(@snug_box, @cloud.rounding) is :solid
-  if has_volume and rival.volume() < @snug_box.volume() { return :capsule }
+  is_solid = layout_of(@snug_box, @cloud.rounding) is :solid
+  if is_solid and rival.volume() < @snug_box.volume() { return :capsule }
   if @snug_box == @upright_box { :upright_box } else { :tilted_box }
 }
 
@@ -175,11 +227,17 @@ fn Survey.fit<Shape>(
 
 // A tilt that only gains in the last few digits would trade exact axes for noise.
 fn is_worth_tilting(tilted: Cuboid, upright: Cuboid, rounding: F64) -> Bool {
-  cuboid.room(tilted.size(), rounding) < cuboid.room(upright.size(), rounding) * (1.0 - 1e-12)
+  claim if result { is_no_larger(tilted, upright, rounding) }
+
+  (before, after) = (cuboid.room(upright.size(), rounding), cuboid.room(tilted.size(), rounding))
+  after < before and before - after > before * 1e-12
 }
 
 fn layout_of(box: Cuboid, tolerance: F64) -> Layout {
-  match box.size().count(side => side > tolerance) {
+  claim (result is :solid) == has_volume(box, tolerance)
+
+  [a, b, c] = box.size()
+  match Int(a > tolerance) + Int(b > tolerance) + Int(c > tolerance) {
     0 => :single_point
     1 => :straight
     2 => :flat
@@ -188,9 +246,47 @@ fn layout_of(box: Cuboid, tolerance: F64) -> Layout {
 }
 
 fn check(positions: [Vec3<F64>]) fails Problem {
+  claim succeeds == is_measurable(positions)
+
   if positions.is_empty() { fail :no_points }
   for index, position in positions {
     if not position.is_finite() { fail :not_finite(index) }
-    if position.max_abs_component() > max_coordinate { fail :too_large(index) }
+    sizes = position.abs()
+    if sizes.x > max_coordinate or sizes.y > max_coordinate or sizes.z > max_coordinate {
+      fail :too_large(index)
+    }
   }
+}
+
+// The claims above are written in these terms, which are never compiled.
+
+// A coordinate that's NaN or infinite fails these comparisons too.
+pub spec fn is_measurable(positions: [Vec3<F64>]) -> Bool {
+  positions.size > 0 and every p in positions {
+    p.x.abs() <= 1e100 and p.y.abs() <= 1e100 and p.z.abs() <= 1e100
+  }
+}
+
+// The box is the other one, or has less volume once no side counts as shorter than the rounding.
+pub spec fn is_no_larger(box: Cuboid, other: Cuboid, rounding: F64) -> Bool {
+  ([a, b, c], [x, y, z]) = (box.size(), other.size())
+  identical(box, other)
+    or max(a, rounding) * max(b, rounding) * max(c, rounding)
+      < max(x, rounding) * max(y, rounding) * max(z, rounding)
+}
+
+// A capsule wins exactly when the snug box has a volume and the capsule has less. The upright box
+// wins only if it is the snug box.
+pub spec fn names_the_tightest(comparison: Comparison) -> Bool {
+  (box, rounding) = (comparison.tilted_box.shape, comparison.tilted_box.rounding)
+  is_beaten = has_volume(box, rounding) and comparison.capsule.shape.volume() < box.volume()
+  match comparison.tightest {
+    :capsule => is_beaten
+    :tilted_box => not is_beaten and box != comparison.upright_box.shape
+    :upright_box => not is_beaten and box == comparison.upright_box.shape
+  }
+}
+
+pub spec fn has_volume(box: Cuboid, rounding: F64) -> Bool {
+  box.size()[0] > rounding and box.size()[1] > rounding and box.size()[2] > rounding
 }

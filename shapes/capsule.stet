@@ -11,8 +11,13 @@ pub type Capsule { pub readonly start: Vector, pub readonly end: Vector, pub rea
 pub fn around(points: [Vector], start: Vector, end: Vector) -> Capsule {
   require not points.is_empty()
 
+  claim every point in points { result.contains(point) }
+
   var radius = 0.0
-  for point in points {
+  for index, point in points {
+    invariant not radius.is_nan()
+    invariant every done in points[..index] { distance(done, start, end) <= radius }
+
     reach = distance(point, start, end)
     if reach.is_nan() { panic("a capsule's points and ends are finite") }
     if reach > radius { radius = reach }

@@ -20,6 +20,10 @@ pub data Face { center: Vector, normal: Vector, point: Int }
 pub fn around(points: [Vector], origin: Vector, axes: Frame) -> Cuboid {
   require not points.is_empty()
 
+  claim every point in points { result.contains(point) }
+  claim result.rests_on(points)
+  claim identical(result.axes(), axes)
+
   Cuboid {
     origin,
     slabs: [
@@ -34,9 +38,20 @@ pub fn around(points: [Vector], origin: Vector, axes: Frame) -> Cuboid {
 fn slab_around(points: [Vector], origin: Vector, axis: Vector) -> Slab {
   require not points.is_empty()
 
+  claim identical(result.axis, axis)
+  claim every point in points { result.low <= height(point, origin, axis) <= result.high }
+  claim has_height(points, result.lowest, origin, axis, result.low)
+  claim has_height(points, result.highest, origin, axis, result.high)
+
   first = height(points[0], origin, axis)
   var slab = Slab { axis, low: first, high: first, lowest: 0, highest: 0 }
+  if first.is_nan() { panic("a box's points and axes are finite") }
   for index, point in points {
+    invariant identical(slab.axis, axis)
+    invariant every done in points[..index] { slab.low <= height(done, origin, axis) <= slab.high }
+    invariant has_height(points, slab.lowest, origin, axis, slab.low)
+    invariant has_height(points, slab.highest, origin, axis, slab.high)
+
     level = height(point, origin, axis)
     if level.is_nan() { panic("a box's points and axes are finite") }
     if level < slab.low { (slab.low, slab.lowest) = (level, index) }
@@ -115,4 +130,16 @@ fn Cuboid.point_at(self, fractions: [F64; 3]) -> Vector {
   }
 
   @origin + offset
+}
+
+// Each face names one of the points, and that point is exactly level with the face.
+pub spec fn Cuboid.rests_on(self, points: [Vector]) -> Bool {
+  every i in 0..3 {
+    has_height(points, @faces()[2 * i].point, @origin, @slabs[i].axis, @slabs[i].low)
+      and has_height(points, @faces()[2 * i + 1].point, @origin, @slabs[i].axis, @slabs[i].high)
+  }
+}
+
+spec fn has_height(points: [Vector], index: Int, origin: Vector, axis: Vector, level: F64) -> Bool {
+  0 <= index < points.size and height(points[index], origin, axis) == level
 }
