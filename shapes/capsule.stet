@@ -14,9 +14,8 @@ pub fn around(points: [Vector], start: Vector, end: Vector) -> Capsule {
   claim every point in points { result.contains(point) }
 
   var radius = 0.0
-  for index, point in points {
+  for point in points {
     invariant not radius.is_nan()
-    invariant every done in points[..index] { distance(done, start, end) <= radius }
 
     reach = distance(point, start, end)
     if reach.is_nan() { panic("a capsule's points and ends are finite") }

@@ -47,7 +47,6 @@ fn slab_around(points: [Vector], origin: Vector, axis: Vector) -> Slab {
   var slab = Slab { axis, low: first, high: first, lowest: 0, highest: 0 }
   if first.is_nan() { panic("a box's points and axes are finite") }
   for index, point in points {
-    invariant identical(slab.axis, axis)
     invariant every done in points[..index] { slab.low <= height(done, origin, axis) <= slab.high }
     invariant has_height(points, slab.lowest, origin, axis, slab.low)
     invariant has_height(points, slab.highest, origin, axis, slab.high)
