@@ -6,6 +6,8 @@
 - **How thin is flat?** Tilted points are almost never exactly in one plane once they're rounded.
   They count as flat, straight or a single point to within that rounding, or within a tolerance that
   the caller gives.
+- **What wastes least around flat or straight points?** Several wrappers may have no volume. The box
+  wins, and it's chosen by its area or its length.
 
 ## Rules that must always hold
 1. Every one of my points is inside the box or the capsule that I get.
@@ -15,3 +17,16 @@
 5. Each face of a box names one of my points, and that point touches it.
 6. The wrapper that's reported as the tightest is the one that takes the least room.
 7. Points that can't be measured are refused, and never give a wrong answer or a crash.
+
+## Other rules
+- Of points at the same position, the first is the one that's named. 0 and -0 are the same position.
+- `rounding` is 8 epsilons of the largest coordinate plus 32 of the upright box's diagonal, and at
+  least 1e-100. So a cloud that's smaller than that is labeled a single point.
+- The layout is how many sides of the fitted box are longer than the rounding and the tolerance.
+- A point touches a shape if it's within the rounding, the tolerance, or a millionth of the shape's
+  thickness. Every point of a flat cloud touches its fitted box.
+- A box stays upright unless tilting saves more than one part in 10^12.
+- A box's axes are right-handed, and ordered to be as near to x, y and z as they can.
+- The tolerance doesn't affect which wrapper is the tightest. A negative or NaN one is a caller's
+  bug, and panics.
+- A refusal names the first point at fault.
