@@ -4,7 +4,6 @@
 // capsule isn't always the smallest, since a fatter one can tuck a blunt shape's corners into its
 // ends.
 
-import arrays
 import math { pi }
 import ../shapes/capsule
 import ../shapes/cuboid { Cuboid }
@@ -44,8 +43,7 @@ fn starts(cloud: Cloud, box: Cuboid) -> List<Segment> {
   between_extremes = Segment { start, end }
   if radius(between_extremes, cloud.offsets) <= cloud.rounding { return [between_extremes] }
 
-  edges: [Vector; 3] = arrays.filled_by(i => box.axes()[i] * box.size()[i])
-  [u, v, w] = edges
+  [u, v, w] = frame.per_axis(i => box.axes()[i] * box.size()[i])
   greatest_spread = spread.principal_axes(cloud.offsets)[0] * box.dimensions()[0]
   middle = box.center() - cloud.origin
   spans = [greatest_spread, u, v, w, u + v + w, u + v - w, u - v + w, u - v - w]

@@ -5,8 +5,6 @@
 // learns to follow it, as long as its line search is the lenient kind that's used here (Lewis and
 // Overton, "Nonsmooth optimization via quasi-Newton methods", 2013).
 
-import arrays
-
 const max_steps_per_number = 60
 const max_trials_per_step = 30
 
@@ -31,7 +29,7 @@ pub fn minimize<n>(start: [F64; n], stride: F64, slope_at: fn([F64; n]) -> Slope
   for i in 0..n { inverse[i][i] = stride }
 
   for _ in 0..max_steps_per_number * n {
-    direction = arrays.map(inverse, row => -dot(row, here.slope.gradient))
+    direction = plus([0.0; n], product(inverse, here.slope.gradient), -1.0)
     next = step_along(here, direction, slope_at) else break
     step = plus(next.place, here.place, -1.0)
     learn(edit inverse, step, plus(next.slope.gradient, here.slope.gradient, -1.0))
@@ -72,7 +70,7 @@ fn learn<n>(edit inverse: [[F64; n]; n], step: [F64; n], change: [F64; n]) {
   curvature = dot(step, change)
   if not (curvature > 0.0) { return }
 
-  predicted = arrays.map(inverse, row => dot(row, change))
+  predicted = product(inverse, change)
   weight = 1.0 + dot(change, predicted) / curvature
   for i in 0..n {
     for j in 0..n {
@@ -89,5 +87,13 @@ fn dot<n>(a: [F64; n], b: [F64; n]) -> F64 {
 }
 
 fn plus<n>(a: [F64; n], b: [F64; n], times: F64) -> [F64; n] {
-  arrays.filled_by(i => a[i] + b[i] * times)
+  var sum = a
+  for i in 0..n { sum[i] += b[i] * times }
+  sum
+}
+
+fn product<n>(matrix: [[F64; n]; n], vector: [F64; n]) -> [F64; n] {
+  var image = [0.0; n]
+  for i, row in matrix { image[i] = dot(row, vector) }
+  image
 }

@@ -1,6 +1,5 @@
 // Makes a box smaller by turning it.
 
-import arrays
 import vectors { vec2 }
 import ../shapes/cuboid
 import ../shapes/frame { Frame, Vector }
@@ -61,12 +60,12 @@ fn freedom(sides: [F64; 3], axis: Int, rounding: F64) -> F64 {
 fn descend(start: Frame, points: [Vector], rounding: F64) -> Frame {
   sides = frame.lengths(frame.spans(start, points))
   start_room = cuboid.room(sides, rounding)
-  pivots: [Vector; 3] = arrays.filled_by(i => start[i] * freedom(sides, i, rounding))
+  pivots = frame.per_axis(i => start[i] * freedom(sides, i, rounding))
   best = descent.minimize(nudge, 0.01, amounts => {
     turn = mix(pivots, amounts)
     (turned_room, gradient) = room_and_gradient(start, turn, points, rounding)
     value = turned_room / start_room
-    Slope { value, gradient: arrays.map(pivots, pivot => pivot.dot(gradient) * value) }
+    Slope { value, gradient: frame.per_axis(i => pivots[i].dot(gradient) * value) }
   })
 
   [first, second, _] = frame.turned(start, mix(pivots, best))

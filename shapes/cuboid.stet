@@ -1,7 +1,6 @@
 // A box at any tilt, which is shrunk onto some points until each face touches one.
 
-import arrays
-import ./frame { Frame, Vector }
+import ./frame { Frame, Vector, per_axis }
 
 // A box is stored as the very numbers that its points were measured by, and not as a center and a
 // size, which would have to be rounded. So `contains` needs no margin.
@@ -69,7 +68,8 @@ pub fn Cuboid.contains(self, point: Vector) -> Bool {
 
 // How far the point is from the nearest face, if it's inside. It's negative for a point outside.
 pub fn Cuboid.clearance(self, point: Vector) -> F64 {
-  [a, b, c] = arrays.map(@slabs, slab => {
+  [a, b, c] = per_axis(i => {
+    slab = @slabs[i]
     level = height(point, @origin, slab.axis)
     min(level - slab.low, slab.high - level)
   })
@@ -81,7 +81,7 @@ pub fn Cuboid.clearance(self, point: Vector) -> F64 {
 pub fn Cuboid.axes(self) -> Frame { [@slabs[0].axis, @slabs[1].axis, @slabs[2].axis] }
 
 // The box's full length along each of its axes.
-pub fn Cuboid.size(self) -> [F64; 3] { arrays.map(@slabs, slab => slab.high - slab.low) }
+pub fn Cuboid.size(self) -> [F64; 3] { per_axis(i => @slabs[i].high - @slabs[i].low) }
 
 // The same three lengths with the longest first, as a parcel's are given.
 pub fn Cuboid.dimensions(self) -> [F64; 3] {

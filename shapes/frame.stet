@@ -1,6 +1,5 @@
 // Orientations in space.
 
-import arrays
 import vectors { Vec3, vec3 }
 
 pub type Vector = Vec3<F64>
@@ -9,6 +8,8 @@ pub type Vector = Vec3<F64>
 pub type Frame = [Vector; 3]
 
 pub const upright: Frame = [vec3(1.0, 0.0, 0.0), vec3(0.0, 1.0, 0.0), vec3(0.0, 0.0, 1.0)]
+
+pub inline fn per_axis<T: Plain>(value: fn(Int) -> T) -> [T; 3] { [value(0), value(1), value(2)] }
 
 // Returns a frame whose first axis runs along `direction`, and whose second leans toward `hint`. If
 // those don't settle it, because one is zero or they're parallel, it's any frame that suits them.
@@ -34,7 +35,7 @@ pub fn nearest_upright(frame: Frame) -> Frame {
     else panic("there are six orders")
 
   // The best order is never a mirror image once its axes point forward.
-  arrays.filled_by(axis => {
+  per_axis(axis => {
     edge = frame[[i, j, k][axis]]
     if edge.component(axis) < 0.0 { Vector.zero() - edge } else { edge }
   })
@@ -43,7 +44,7 @@ pub fn nearest_upright(frame: Frame) -> Frame {
 // Turns the frame about `turn`, whose length is the tangent of half the angle (a Gibbs vector).
 pub fn turned(frame: Frame, turn: Vector) -> Frame {
   factor = 2.0 / (1.0 + turn.length_squared())
-  arrays.map(frame, axis => axis + (turn.cross(axis) + turn.cross(turn.cross(axis))) * factor)
+  per_axis(i => frame[i] + (turn.cross(frame[i]) + turn.cross(turn.cross(frame[i]))) * factor)
 }
 
 // The lowest and the highest of some points along an axis, and how far apart that puts them.
@@ -61,9 +62,9 @@ pub fn spans(frame: Frame, points: [Vector]) -> [Span; 3] {
     }
   }
 
-  arrays.filled_by(i => {
+  per_axis(i => {
     Span { lowest: points[lowest[i]], highest: points[highest[i]], length: high[i] - low[i] }
   })
 }
 
-pub fn lengths(spans: [Span; 3]) -> [F64; 3] { arrays.map(spans, span => span.length) }
+pub fn lengths(spans: [Span; 3]) -> [F64; 3] { per_axis(i => spans[i].length) }
