@@ -75,7 +75,8 @@ These hold for every call that returns, in real floating-point arithmetic:
   side of that box is longer than `rounding`. Otherwise the fitted box is.
 - Points are refused for the reasons above, and for no others.
 
-The proofs are checked for points of type Int, and for the real code once it has their coordinates.
+The prover checks the generic calls with one type of point, Int. They only use a point to ask for its
+coordinates.
 
 ## What's only tested
 - Repeating or reordering points doesn't change a shape, and repeats at the end change nothing at all.

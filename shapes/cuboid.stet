@@ -6,9 +6,11 @@ import ./frame { Frame, Vector, per_axis }
 // size, which would have to be rounded. So `contains` needs no margin.
 pub type Cuboid { origin: Vector, slabs: [Slab; 3] }
 
+pub Cuboid is Equal
+
 // The space between two opposite faces, which are at the heights `low` and `high` along the axis.
 // `lowest` and `highest` are the indexes of the points that they rest on.
-type Slab { axis: Vector, low: F64, high: F64, lowest: Int, highest: Int }
+data Slab { axis: Vector, low: F64, high: F64, lowest: Int, highest: Int }
 
 // One side of a box. The normal points outward, and `point` is the index of a point that touches
 // it.
