@@ -1,6 +1,8 @@
 import snug { Cuboid }
 import vectors { vec3 }
-import ./samples { GridPoint, Placement, Point, brick, on_grid, placed, tilted }
+import ./samples {
+  GridPoint, Placement, Point, brick, on_grid, placed, ranges, rounding_of, tilted,
+}
 
 test "a tilted brick gets its own dimensions" {
   box = snug.fit_box(tilted(brick(2.0, 7.0, 3.0), each(0..10)), p => p).shape
@@ -37,16 +39,13 @@ test "a box holds its points, rests on them, and is no larger than upright" (
   points = placed(on_grid([first] + rest), placement)
   fit = snug.fit_box(points, p => p)
   expect points.all(point => fit.shape.contains(point))
-  expect_true_box(fit.shape, points, fit.rounding)
+  rounding = rounding_of(points)
+  expect_true_box(fit.shape, points, rounding)
 
   expect fit.shape.faces().all(face => fit.touching.has(face.point))
 
-  ranges = [0, 1, 2].map(axis => {
-    levels = points.map(point => point.component(axis))
-    max((levels.max() else 0.0) - (levels.min() else 0.0), fit.rounding)
-  })
-
-  expect fit.shape.volume() <= ranges[0] * ranges[1] * ranges[2]
+  upright = ranges(points).map(side => max(side, rounding))
+  expect fit.shape.volume() <= upright.x * upright.y * upright.z
 }
 
 // Checks the box as a caller would rebuild it, from its center, axes and size.

@@ -2,7 +2,9 @@ import math { pi }
 import random
 import snug
 import vectors { vec3 }
-import ./samples { GridPoint, Placement, Point, direction, on_grid, pill, placed, tilted }
+import ./samples {
+  GridPoint, Placement, Point, direction, on_grid, pill, placed, rounding_of, tilted,
+}
 
 // This goes by the nearer end or a cross product, where the package projects onto the segment.
 fn distance(point: Point, start: Point, end: Point) -> F64 {
@@ -35,7 +37,7 @@ test "straight points get a capsule from end to end, with no radius" {
   points = tilted([3.0, -1.0, 0.5, 9.0].map(x => vec3(x, 1.0, 2.0)), each(0..5))
   fit = snug.fit_capsule(points, p => p)
   expect fit.layout == :straight and fit.touching == [0, 1, 2, 3]
-  expect fit.shape.radius <= fit.rounding and (fit.shape.full_length() - 10.0).abs() < 1e-13
+  expect fit.shape.radius <= rounding_of(points) and (fit.shape.full_length() - 10.0).abs() < 1e-13
 }
 
 test "one point gets a capsule of no size" {
@@ -53,12 +55,12 @@ test "a capsule holds its points and rests on them, whatever their repeats and o
 ) {
   points = placed(on_grid([first] + rest), placement)
   fit = snug.fit_capsule(points, p => p)
-  capsule = fit.shape
+  (capsule, rounding) = (fit.shape, rounding_of(points))
   expect capsule.volume().is_finite() and not fit.touching.is_empty()
   for index, point in points {
     gap = capsule.radius - distance(point, capsule.start, capsule.end)
-    expect capsule.contains(point) and gap >= -fit.rounding
-    if fit.touching.has(index) { expect gap <= 2e-6 * capsule.radius + 2.0 * fit.rounding }
+    expect capsule.contains(point) and gap >= -rounding
+    if fit.touching.has(index) { expect gap <= 2e-6 * capsule.radius + 2.0 * rounding }
   }
 
   repeats = picks.map(pick => points[Int(pick) % points.size])

@@ -62,3 +62,17 @@ pub fn pill(length: F64, radius: F64) -> List<Point> {
 
   points
 }
+
+// How far the points reach along x, y and z.
+pub fn ranges(points: [Point]) -> Point {
+  var low = points[0], high = points[0]
+  for point in points { (low, high) = (low.min(point), high.max(point)) }
+  high - low
+}
+
+// The rounding as NOTES.md gives it. Tests take their slack from here, and never from the fit that
+// they're judging.
+pub fn rounding_of(points: [Point]) -> F64 {
+  largest = points.flat_map(p => [p.x.abs(), p.y.abs(), p.z.abs()]).max() else panic("no points")
+  max(8.0 * F64.epsilon() * largest + 32.0 * F64.epsilon() * ranges(points).length(), 1e-100)
+}
