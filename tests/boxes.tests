@@ -76,3 +76,10 @@ test "repeats and order don't change a box" (
   expect snug.fit_box(points + repeats, p => p) == fit
   expect snug.fit_box(repeats + points.reversed(), p => p).shape.corners() == fit.shape.corners()
 }
+
+// Turning a unit cube by a small angle adds twice that angle to its upright box's volume.
+test "a box only tilts to save more than one part in 10^12" {
+  (angle, tilts) = each((4e-13, false), (6e-13, true))
+  points = brick(1.0, 1.0, 1.0).map(p => vec3(p.x - p.y * angle, p.y + p.x * angle, p.z))
+  expect (snug.fit_box(points, p => p).shape != snug.fit_upright_box(points, p => p)) == tilts
+}
