@@ -76,6 +76,7 @@ pub fn compare<T>(
   spec positions = points.map(point => position(point))
 
   claim succeeds == is_measurable(positions)
+  claim if fails Problem(problem) { is_first_fault(problem, positions) }
   claim if succeeds {
     every point in positions {
       result.upright_box.shape.contains(point)
@@ -94,6 +95,11 @@ pub fn compare<T>(
   }
 
   claim if succeeds { names_the_tightest(result) }
+  claim if succeeds {
+    is_labeled(result.tilted_box, tolerance)
+      and result.upright_box.layout == result.tilted_box.layout
+      and result.capsule.layout == result.tilted_box.layout
+  }
 
   Survey(points.map(point => position(point)), tolerance).comparison()
 }
@@ -107,11 +113,13 @@ pub fn fit_box<T>(
   spec positions = points.map(point => position(point))
 
   claim succeeds == is_measurable(positions)
+  claim if fails Problem(problem) { is_first_fault(problem, positions) }
   claim if succeeds {
     every point in positions { result.shape.contains(point) }
   }
 
   claim if succeeds { result.shape.rests_on(positions) }
+  claim if succeeds { is_labeled(result, tolerance) }
   claim if succeeds {
     is_no_larger(result.shape, fit_upright_box(points, position), result.rounding)
   }
@@ -129,6 +137,7 @@ pub fn fit_capsule<T>(
   spec positions = points.map(point => position(point))
 
   claim succeeds == is_measurable(positions)
+  claim if fails Problem(problem) { is_first_fault(problem, positions) }
   claim if succeeds {
     every point in positions { result.shape.contains(point) }
   }
@@ -141,6 +150,7 @@ pub fn fit_upright_box<T>(points: [T], position: pure fn(T) -> Vec3<F64>) -> Cub
   spec given = points.map(point => position(point))
 
   claim succeeds == is_measurable(given)
+  claim if fails Problem(problem) { is_first_fault(problem, given) }
   claim if succeeds {
     every point in given { result.contains(point) }
   }
@@ -247,6 +257,7 @@ fn layout_of(box: Cuboid, tolerance: F64) -> Layout {
 
 fn check(positions: [Vec3<F64>]) fails Problem {
   claim succeeds == is_measurable(positions)
+  claim if fails Problem(problem) { is_first_fault(problem, positions) }
 
   if positions.is_empty() { fail :no_points }
   for index, position in positions {
@@ -260,10 +271,34 @@ fn check(positions: [Vec3<F64>]) fails Problem {
 
 // The claims above are written in these terms, which are never compiled.
 
-// A coordinate that's NaN or infinite fails these comparisons too.
 pub spec fn is_measurable(positions: [Vec3<F64>]) -> Bool {
-  positions.size > 0 and every p in positions {
-    p.x.abs() <= 1e100 and p.y.abs() <= 1e100 and p.z.abs() <= 1e100
+  positions.size > 0 and every position in positions { is_in_range(position) }
+}
+
+// A coordinate that's NaN or infinite fails these comparisons too.
+pub spec fn is_in_range(p: Vec3<F64>) -> Bool {
+  p.x.abs() <= 1e100 and p.y.abs() <= 1e100 and p.z.abs() <= 1e100
+}
+
+// The problem is a true one, and no earlier point has any.
+pub spec fn is_first_fault(problem: Problem, positions: [Vec3<F64>]) -> Bool {
+  first = positions.find_where(position => not is_in_range(position))
+  match problem {
+    :no_points => positions.size == 0
+    :not_finite(index) => first == index and not positions[index].is_finite()
+    :too_large(index) => first == index and positions[index].is_finite()
+  }
+}
+
+// The label says how many of the box's sides are longer than the tolerance and the rounding.
+pub spec fn is_labeled(fit: Fit<Cuboid>, tolerance: F64) -> Bool {
+  ([a, b, c], least) = (fit.shape.size(), max(tolerance, fit.rounding))
+  long_sides = Int(a > least) + Int(b > least) + Int(c > least)
+  match fit.layout {
+    :single_point => long_sides == 0
+    :straight => long_sides == 1
+    :flat => long_sides == 2
+    :solid => long_sides == 3
   }
 }
 
