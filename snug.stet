@@ -6,6 +6,7 @@ import vectors { Vec3 }
 import ./search/boxes
 import ./search/capsules
 import ./search/cloud { Cloud }
+import ./search/distinct { Distinct, is_first }
 import ./shapes/capsule
 import ./shapes/cuboid
 import ./shapes/frame
@@ -161,7 +162,7 @@ pub fn fit_upright_box<T>(points: [T], position: pure fn(T) -> Vec3<F64>) -> Cub
 
   positions = points.map(point => position(point))
   check(positions)
-  cuboid.around(positions, Cloud(positions).origin, frame.upright)
+  cuboid.around(positions, Cloud(Distinct(positions).positions).origin, frame.upright)
 }
 
 // The search places a surface to about this share of the shape's thickness. So a point that's this
@@ -171,6 +172,8 @@ const search_precision = 1e-6
 // What every fit starts from. A capsule needs the snug box too, for its axes and the layout.
 type Survey {
   positions: List<Vec3<F64>>,
+  // The index of the first point at each position.
+  first_indexes: List<Int>,
   cloud: Cloud,
   upright_box: Cuboid,
   snug_box: Cuboid,
@@ -180,7 +183,8 @@ type Survey {
 
 fn Survey.new(take positions: List<Vec3<F64>>, tolerance: Tolerance) -> Survey fails Problem {
   check(positions)
-  cloud = Cloud(positions)
+  Distinct { positions: each_once, first_indexes } = Distinct(positions)
+  cloud = Cloud(each_once)
   upright = cuboid.around(positions, cloud.origin, frame.upright)
   tilted = cuboid.around(positions, cloud.origin, boxes.best_frame(cloud))
   Survey {
@@ -188,6 +192,7 @@ fn Survey.new(take positions: List<Vec3<F64>>, tolerance: Tolerance) -> Survey f
     snug_box: if is_worth_tilting(tilted, upright, cloud.rounding) { tilted } else { upright },
     tolerance: max(tolerance, cloud.rounding),
     positions,
+    first_indexes,
     cloud,
   }
 }
@@ -227,12 +232,9 @@ fn Survey.fit<Shape>(
   clearance: fn(Vec3<F64>) -> F64,
 ) -> Fit<Shape> {
   margin = max(@tolerance, thickness * search_precision)
-  Fit {
-    shape,
-    layout: layout_of(@snug_box, @tolerance),
-    touching: @cloud.indexes_where(index => clearance(@positions[index]) <= margin),
-    rounding: @cloud.rounding,
-  }
+  var touching = @first_indexes.filter(index => clearance(@positions[index]) <= margin)
+  touching.sort_by_int(index => index)
+  Fit { shape, layout: layout_of(@snug_box, @tolerance), touching, rounding: @cloud.rounding }
 }
 
 // A tilt that only gains in the last few digits would trade exact axes for noise.
