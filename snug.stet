@@ -95,6 +95,12 @@ pub fn compare<T>(
     is_no_larger(result.tilted_box.shape, result.upright_box.shape, result.tilted_box.rounding)
   }
 
+  claim if succeeds {
+    lists_box_contacts(result.upright_box, positions, tolerance)
+      and lists_box_contacts(result.tilted_box, positions, tolerance)
+      and lists_capsule_contacts(result.capsule, positions, tolerance)
+  }
+
   claim if succeeds { names_the_tightest(result) }
   claim if succeeds {
     is_labeled(result.tilted_box, tolerance)
@@ -121,6 +127,7 @@ pub fn fit_box<T>(
 
   claim if succeeds { result.shape.rests_on(positions) }
   claim if succeeds { is_labeled(result, tolerance) }
+  claim if succeeds { lists_box_contacts(result, positions, tolerance) }
   claim if succeeds {
     is_no_larger(result.shape, fit_upright_box(points, position), result.rounding)
   }
@@ -142,6 +149,8 @@ pub fn fit_capsule<T>(
   claim if succeeds {
     every point in positions { result.shape.contains(point) }
   }
+
+  claim if succeeds { lists_capsule_contacts(result, positions, tolerance) }
 
   Survey(points.map(point => position(point)), tolerance).capsule_fit()
 }
@@ -180,6 +189,7 @@ type Survey {
   // The caller's tolerance, or the rounding if that's more.
   tolerance: F64,
 }
+  claim distinct.are_firsts(@first_indexes, @positions)
 
 fn Survey.new(take positions: List<Vec3<F64>>, tolerance: Tolerance) -> Survey fails Problem {
   check(positions)
@@ -216,6 +226,8 @@ fn Survey.tightest(self, rival: Capsule) -> Wrapper {
 }
 
 fn Survey.box_fit(self, box: Cuboid) -> Fit<Cuboid> {
+  claim counts_long_sides(result.layout, @snug_box, @tolerance)
+
   @fit(box, box.dimensions()[2], point => box.clearance(point))
 }
 
@@ -231,6 +243,8 @@ fn Survey.fit<Shape>(
   thickness: F64,
   clearance: fn(Vec3<F64>) -> F64,
 ) -> Fit<Shape> {
+  claim lists_within(result.touching, @positions, max(@tolerance, thickness * 1e-6), clearance)
+
   margin = max(@tolerance, thickness * search_precision)
   var touching = @first_indexes.filter(index => clearance(@positions[index]) <= margin)
   touching.sort_by_int(index => index)
@@ -294,14 +308,49 @@ pub spec fn is_first_fault(problem: Problem, positions: [Vec3<F64>]) -> Bool {
 
 // The label says how many of the box's sides are longer than the tolerance and the rounding.
 pub spec fn is_labeled(fit: Fit<Cuboid>, tolerance: F64) -> Bool {
-  ([a, b, c], least) = (fit.shape.size(), max(tolerance, fit.rounding))
+  counts_long_sides(fit.layout, fit.shape, max(tolerance, fit.rounding))
+}
+
+pub spec fn counts_long_sides(layout: Layout, box: Cuboid, least: F64) -> Bool {
+  opaque
+  [a, b, c] = box.size()
   long_sides = Int(a > least) + Int(b > least) + Int(c > least)
-  match fit.layout {
+  match layout {
     :single_point => long_sides == 0
     :straight => long_sides == 1
     :flat => long_sides == 2
     :solid => long_sides == 3
   }
+}
+
+pub spec fn lists_box_contacts(fit: Fit<Cuboid>, positions: [Vec3<F64>], tolerance: F64) -> Bool {
+  margin = max(max(tolerance, fit.rounding), fit.shape.dimensions()[2] * 1e-6)
+  lists_within(fit.touching, positions, margin, point => fit.shape.clearance(point))
+}
+
+pub spec fn lists_capsule_contacts(
+  fit: Fit<Capsule>,
+  positions: [Vec3<F64>],
+  tolerance: F64,
+) -> Bool {
+  margin = max(max(tolerance, fit.rounding), 2.0 * fit.shape.radius * 1e-6)
+  lists_within(fit.touching, positions, margin, point => fit.shape.clearance(point))
+}
+
+// The indexes rise, and are those of all the points within the margin that aren't repeats.
+pub spec fn lists_within(
+  indexes: [Int],
+  positions: [Vec3<F64>],
+  margin: F64,
+  clearance: fn(Vec3<F64>) -> F64,
+) -> Bool {
+  indexes.strictly_sorted((a, b) => a < b)
+    and (every index in indexes {
+      is_first(positions, index) and clearance(positions[index]) <= margin
+    })
+    and every index in 0..positions.size {
+      if is_first(positions, index) and clearance(positions[index]) <= margin { indexes.has(index) }
+    }
 }
 
 // The box is the other one, or has less volume once no side counts as shorter than the rounding.

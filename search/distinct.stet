@@ -15,11 +15,7 @@ type Entry = (Vector, Int)
 pub fn Distinct.new(points: [Vector]) -> Distinct {
   proved require every point in points { point.is_finite() }
 
-  claim every index in result.first_indexes { is_first(points, index) }
-  claim every index in 0..points.size {
-    if is_first(points, index) { result.first_indexes.has(index) }
-  }
-
+  claim are_firsts(result.first_indexes, points)
   claim result.positions.strictly_sorted(precedes)
   claim every point in points {
     any kept in result.positions { identical(kept, canonical(point)) }
@@ -88,6 +84,17 @@ pub fn canonical(position: Vector) -> Vector { position + Vector.zero() }
 // No earlier point is at this one's position.
 pub spec fn is_first(points: [Vector], index: Int) -> Bool {
   0 <= index < points.size and every earlier in 0..index { points[earlier] != points[index] }
+}
+
+// The indexes are those of all such points, each once.
+pub spec fn are_firsts(indexes: [Int], points: [Vector]) -> Bool {
+  (every index in indexes { is_first(points, index) })
+    and (every index in 0..points.size {
+      if is_first(points, index) { indexes.has(index) }
+    })
+    and every j in 0..indexes.size {
+      every i in 0..j { indexes[i] != indexes[j] }
+    }
 }
 
 pub spec fn precedes(a: Vector, b: Vector) -> Bool {
