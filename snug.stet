@@ -2,6 +2,8 @@
 
 pub module
 
+must only panic explicitly
+
 import vectors { Vec3 }
 import ./search/boxes
 import ./search/capsules
@@ -169,7 +171,10 @@ pub fn fit_upright_box<T>(points: [T], position: pure fn(T) -> Vec3<F64>) -> Cub
     result.rests_on(given) and identical(result.axes(), frame.upright)
   }
 
-  positions = points.map(point => position(point))
+  upright_around(points.map(point => position(point)))
+}
+
+fn upright_around(positions: [Vec3<F64>]) -> Cuboid fails Problem {
   check(positions)
   cuboid.around(positions, Cloud(Distinct(positions).positions).origin, frame.upright)
 }
@@ -188,7 +193,7 @@ type Survey {
   snug_box: Cuboid,
   // The caller's tolerance, or the rounding if that's more.
   tolerance: F64,
-}
+} where not positions.is_empty()
   claim distinct.are_firsts(@first_indexes, @positions)
 
 fn Survey.new(take positions: List<Vec3<F64>>, tolerance: Tolerance) -> Survey fails Problem {
@@ -274,6 +279,7 @@ fn layout_of(box: Cuboid, tolerance: F64) -> Layout {
 fn check(positions: [Vec3<F64>]) fails Problem {
   claim succeeds == is_measurable(positions)
   claim if fails Problem(problem) { is_first_fault(problem, positions) }
+  claim if succeeds { not positions.is_empty() }
 
   if positions.is_empty() { fail :no_points }
   for index, position in positions {

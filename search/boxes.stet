@@ -23,11 +23,15 @@ pub fn best_frame(cloud: Cloud) -> Frame {
 // Keeps the frames whose boxes have the fewest sides of any length. If the points are flat or
 // straight, the search then stays in their plane or on their line, and its box shows as much.
 fn flattest(frames: [Frame], cloud: Cloud) -> List<Frame> {
+  claim if not frames.is_empty() { not result.is_empty() }
+
   counts =
     frames.map(axes => frame.spans(axes, cloud.offsets).count(s => s.length > cloud.rounding))
   fewest = counts.min()
   var kept = List<Frame>()
   for i, axes in frames {
+    invariant not kept.is_empty() or every done in 0..i { counts[done] != fewest }
+
     if counts[i] == fewest { kept.push(axes) }
   }
 

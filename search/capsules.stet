@@ -52,6 +52,8 @@ fn starts(cloud: Cloud, box: Cuboid) -> List<Segment> {
 }
 
 fn refine(start: Segment, points: [Vector], rounding: F64) -> Segment {
+  require not points.is_empty()
+
   var best = start
   for _ in 0..max_walks {
     if radius(best, points) <= rounding { break }
@@ -66,6 +68,8 @@ fn refine(start: Segment, points: [Vector], rounding: F64) -> Segment {
 
 // The ends move in units of the radius, which is the scale on which the volume changes.
 fn descend(start: Segment, points: [Vector], rounding: F64) -> Segment {
+  require not points.is_empty()
+
   (unit, start_room) = (radius(start, points), room(start, points, rounding))
   best = descent.minimize(nudge, 0.02, amounts => {
     segment = start.moved(amounts, unit)
@@ -96,13 +100,21 @@ fn Segment.moved(self, amounts: [F64; 6], unit: F64) -> Segment {
 
 // A radius under the rounding counts as that much, as a box's side does.
 fn room(segment: Segment, points: [Vector], rounding: F64) -> F64 {
+  require not points.is_empty()
+
   capsule.volume_of((segment.end - segment.start).length(), max(radius(segment, points), rounding))
 }
 
-fn radius(segment: Segment, points: [Vector]) -> F64 { widest_gap(segment, points).1.length() }
+fn radius(segment: Segment, points: [Vector]) -> F64 {
+  require not points.is_empty()
+
+  widest_gap(segment, points).1.length()
+}
 
 // Returns what `capsule.nearest` does, for the point that's farthest from the segment.
 fn widest_gap(segment: Segment, points: [Vector]) -> (F64, Vector) {
+  require not points.is_empty()
+
   (start, end) = (segment.start, segment.end)
   point = extremes.farthest(points, p => capsule.nearest(p, start, end).1.length_squared())
   capsule.nearest(point, start, end)
@@ -111,14 +123,22 @@ fn widest_gap(segment: Segment, points: [Vector]) -> (F64, Vector) {
 // Returns the farthest point in each of 16 regions: four around the segment, by four along it. The
 // farthest of all would do, but the sample would then take many more rounds to fill.
 fn supports(segment: Segment, points: [Vector]) -> List<Vector> {
+  require not points.is_empty()
+
+  claim not result.is_empty()
+
   [_, side, up] = frame.along(segment.end - segment.start, Vector.zero())
-  var farthest: [Vector?; 16] = [none; 16], reaches = [-1.0; 16]
-  for point in points {
+  var farthest: [Vector?; 16] = [none; 16], reaches = [0.0; 16]
+  for index, point in points {
+    invariant index == 0 or any found in farthest { found is not none }
+
     (fraction, gap) = capsule.nearest(point, segment.start, segment.end)
     band = Int(fraction > 0.0) + Int(fraction > 0.5) + Int(fraction >= 1.0)
     region = band * 4 + Int(side.dot(gap) > 0.0) * 2 + Int(up.dot(gap) > 0.0)
     reach = gap.length_squared()
-    if reach > reaches[region] { (farthest[region], reaches[region]) = (some(point), reach) }
+    if farthest[region] is none or reach > reaches[region] {
+      (farthest[region], reaches[region]) = (some(point), reach)
+    }
   }
 
   farthest.filter_map(point => point)

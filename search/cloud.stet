@@ -14,7 +14,7 @@ pub type Cloud {
   pub readonly offsets: List<Vector>,
   // A length this short may be nothing but rounding, in the input or in our own arithmetic.
   pub readonly rounding: F64,
-}
+} where not offsets.is_empty()
 
 // Takes the positions of a `Distinct`.
 pub fn Cloud.new(take positions: List<Vector>) -> Cloud {

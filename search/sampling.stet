@@ -23,7 +23,7 @@ type Contender<Shape: Plain> { shape: Shape, room: F64, sample_size: Int }
 // - `refine` improves a shape for some points.
 // - `room` is the room that a shape takes when it's grown to hold some points.
 // - `supports` picks a few of all the points, for which the shape takes as much room as for all.
-pub fn best_of<Shape: Plain>(
+pub inline fn best_of<Shape: Plain>(
   starts: [Shape],
   refine: fn(Shape, [Vector]) -> Shape,
   room: fn(Shape, [Vector]) -> F64,
@@ -61,7 +61,7 @@ pub fn best_of<Shape: Plain>(
   best
 }
 
-fn contend<Shape: Plain>(
+inline fn contend<Shape: Plain>(
   start: Shape,
   sample: [Vector],
   refine: fn(Shape, [Vector]) -> Shape,

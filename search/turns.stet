@@ -1,6 +1,6 @@
 // Makes a box smaller by turning it.
 
-import vectors { vec2 }
+import vectors { Axis, vec2 }
 import ../shapes/cuboid
 import ../shapes/frame { Frame, Vector }
 import ./descent { Slope }
@@ -15,6 +15,8 @@ const max_rounds = 4
 // Returns a frame whose box takes no more room than the start's. Small turns find the bottom of the
 // nearest dip, and a spin about each axis can then jump to a deeper one.
 pub fn refine(start: Frame, points: [Vector], rounding: F64) -> Frame {
+  require not points.is_empty()
+
   var best = start, least_room = room(start, points, rounding)
   for round in 0..max_rounds {
     room_before = least_room
@@ -34,7 +36,9 @@ pub fn refine(start: Frame, points: [Vector], rounding: F64) -> Frame {
 }
 
 // Returns the best of all the frames that share one axis with this one.
-fn spin(axes: Frame, axis: Int, points: [Vector], rounding: F64) -> Frame {
+fn spin(axes: Frame, axis: Axis, points: [Vector], rounding: F64) -> Frame {
+  require not points.is_empty()
+
   if freedom(frame.lengths(frame.spans(axes, points)), axis, rounding) == 0.0 { return axes }
 
   (u, v) = (axes[(axis + 1) % 3], axes[(axis + 2) % 3])
@@ -46,18 +50,22 @@ fn spin(axes: Frame, axis: Int, points: [Vector], rounding: F64) -> Frame {
 }
 
 pub fn room(axes: Frame, points: [Vector], rounding: F64) -> F64 {
+  require not points.is_empty()
+
   cuboid.room(frame.lengths(frame.spans(axes, points)), rounding)
 }
 
 // How freely a box can turn about one of its axes, from 0 to 1. A plank grows quickly if it's
 // turned so as to mix a long side with a thin one. A side with no length can only grow, so it's
 // left alone.
-fn freedom(sides: [F64; 3], axis: Int, rounding: F64) -> F64 {
+fn freedom(sides: [F64; 3], axis: Axis, rounding: F64) -> F64 {
   (a, b) = (sides[(axis + 1) % 3], sides[(axis + 2) % 3])
   if min(a, b) <= rounding { 0.0 } else { min(a, b) / max(a, b) }
 }
 
 fn descend(start: Frame, points: [Vector], rounding: F64) -> Frame {
+  require not points.is_empty()
+
   sides = frame.lengths(frame.spans(start, points))
   start_room = cuboid.room(sides, rounding)
   pivots = frame.per_axis(i => start[i] * freedom(sides, i, rounding))
@@ -78,6 +86,8 @@ fn mix(pivots: [Vector; 3], amounts: [F64; 3]) -> Vector {
 
 // Returns the room that the turned box takes, and the gradient of its logarithm as `turn` changes.
 fn room_and_gradient(start: Frame, turn: Vector, points: [Vector], rounding: F64) -> (F64, Vector) {
+  require not points.is_empty()
+
   axes = frame.turned(start, turn)
   spans = frame.spans(axes, points)
   var torque = Vector.zero()
