@@ -2,7 +2,7 @@
 
 pub module
 
-must only panic explicitly
+must not panic
 
 import vectors { Vec3 }
 import ./search/boxes
@@ -194,6 +194,7 @@ type Survey {
   // The caller's tolerance, or the rounding if that's more.
   tolerance: F64,
 } where not positions.is_empty()
+  claim is_measurable(@positions) and is_in_range(@cloud.origin)
   claim distinct.are_firsts(@first_indexes, @positions)
 
 fn Survey.new(take positions: List<Vec3<F64>>, tolerance: Tolerance) -> Survey fails Problem {

@@ -7,7 +7,16 @@ import ./sampling
 import ./spread
 import ./turns
 
+// The search isn't proved to keep its axes square, so it only proposes. No cloud is known whose
+// proposal is turned down, and boxes.tests looks for one.
 pub fn best_frame(cloud: Cloud) -> Frame {
+  claim frame.is_square(result)
+
+  proposed = propose(cloud)
+  if frame.is_square(proposed) { proposed } else { frame.upright }
+}
+
+fn propose(cloud: Cloud) -> Frame {
   (points, rounding) = (cloud.offsets, cloud.rounding)
   starts = flattest(extremes.frames(points) + [spread.principal_axes(points), frame.upright], cloud)
   best = sampling.best_of(

@@ -8,6 +8,7 @@ import math { pi }
 import ../shapes/capsule
 import ../shapes/cuboid { Cuboid }
 import ../shapes/frame { Vector }
+import ../shapes/ranges { is_within }
 import ./cloud { Cloud }
 import ./descent { Slope }
 import ./extremes
@@ -24,7 +25,20 @@ const nudge = [0.0031, -0.0047, 0.0023, 0.0013, 0.0037, -0.0029]
 data Segment { start: Vector, end: Vector }
 
 // Returns the two ends. The box is one that's snug around the same points.
+//
+// The search isn't proved to keep its ends near enough to measure from, so it only proposes. No
+// cloud is known whose proposal is turned down, and capsules.tests looks for one.
 pub fn best_ends(cloud: Cloud, box: Cuboid) -> (Vector, Vector) {
+  proved require is_within(cloud.origin, 1e100)
+
+  claim is_within(result.0, 1e104) and is_within(result.1, 1e104)
+
+  (start, end) = propose(cloud, box)
+  if is_within(start, 1e104) and is_within(end, 1e104) { return (start, end) }
+  (cloud.origin, cloud.origin)
+}
+
+fn propose(cloud: Cloud, box: Cuboid) -> (Vector, Vector) {
   (points, rounding) = (cloud.offsets, cloud.rounding)
   best = sampling.best_of(
     starts(cloud, box),

@@ -1,6 +1,7 @@
 // The points in the form that the searches use.
 
 import ../shapes/frame { Vector }
+import ../shapes/ranges { is_within }
 
 // The volume of anything smaller would be too small for an F64.
 const min_rounding = 1e-100
@@ -19,9 +20,17 @@ pub type Cloud {
 // Takes the positions of a `Distinct`.
 pub fn Cloud.new(take positions: List<Vector>) -> Cloud {
   require not positions.is_empty()
+  proved require every position in positions { is_within(position, 1e100) }
+
+  claim is_within(result.origin, 1e100)
 
   var low = positions[0], high = positions[0]
-  for position in positions { (low, high) = (low.min(position), high.max(position)) }
+  for position in positions {
+    invariant is_within(low, 1e100)
+
+    (low, high) = (low.min(position), high.max(position))
+  }
+
   for edit position in positions { position -= low }
 
   magnitude = max(low.max_abs_component(), high.max_abs_component())

@@ -2,6 +2,7 @@
 
 import math { pi }
 import ./frame { Vector }
+import ./ranges { is_within }
 
 // Everything within `radius` of the segment from `start` to `end`. If those are equal, it's a ball.
 pub type Capsule { pub readonly start: Vector, pub readonly end: Vector, pub readonly radius: F64 }
@@ -10,6 +11,8 @@ pub type Capsule { pub readonly start: Vector, pub readonly end: Vector, pub rea
 // `contains` measures them, so it needs no margin.
 pub fn around(points: [Vector], start: Vector, end: Vector) -> Capsule {
   require not points.is_empty()
+  proved require every point in points { is_within(point, 1e100) }
+  proved require is_within(start, 1e104), is_within(end, 1e104)
 
   claim every point in points { result.contains(point) }
 
@@ -18,7 +21,7 @@ pub fn around(points: [Vector], start: Vector, end: Vector) -> Capsule {
     invariant not radius.is_nan()
 
     reach = distance(point, start, end)
-    if reach.is_nan() { panic("a capsule's points and ends are finite") }
+    proof distance_is_a_number(point, start, end)
     if reach > radius { radius = reach }
   }
 
@@ -60,3 +63,26 @@ pub fn Capsule.segment_length(self) -> F64 { (@end - @start).length() }
 pub fn Capsule.full_length(self) -> F64 { @segment_length() + 2.0 * @radius }
 
 pub fn Capsule.volume(self) -> F64 { volume_of(@segment_length(), @radius) }
+
+proof fn distance_is_a_number(point: Vector, start: Vector, end: Vector) {
+  require is_within(point, 1e100), is_within(start, 1e104), is_within(end, 1e104)
+
+  claim distance(point, start, end) >= 0.0
+
+  (offset, span) = (point - start, end - start)
+  ranges.of_offset(point, start, 1e104, 1e105)
+  ranges.of_offset(end, start, 1e104, 1e105)
+  ranges.of_dot(offset, span)
+  ranges.of_dot(span, span)
+
+  (fraction, gap) = nearest(point, start, end)
+  ranges.of_fraction(offset.dot(span), span.length_squared())
+  prove 0.0 <= fraction <= 1.0
+  ranges.of_share(span.x, fraction)
+  ranges.of_share(span.y, fraction)
+  ranges.of_share(span.z, fraction)
+  ranges.of_offset(offset, span * fraction, 1e105, 1e110)
+  ranges.of_dot(gap, gap)
+  prove gap.x * gap.x >= 0.0 and gap.y * gap.y >= 0.0 and gap.z * gap.z >= 0.0
+  prove 0.0 <= gap.length_squared() <= 1e223
+}

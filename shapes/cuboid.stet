@@ -1,6 +1,7 @@
 // A box at any tilt, which is shrunk onto some points until each face touches one.
 
 import ./frame { Frame, Vector, per_axis }
+import ./ranges { is_within }
 
 // A box is stored as the very numbers that its points were measured by, and not as a center and a
 // size, which would have to be rounded. So `contains` needs no margin.
@@ -20,6 +21,8 @@ pub data Face { center: Vector, normal: Vector, point: Int }
 // so that no precision is lost when they're far from zero.
 pub fn around(points: [Vector], origin: Vector, axes: Frame) -> Cuboid {
   require not points.is_empty()
+  proved require every point in points { is_within(point, 1e100) }
+  proved require is_within(origin, 1e100), frame.is_square(axes)
 
   claim every point in points { result.contains(point) }
   claim result.rests_on(points)
@@ -38,22 +41,26 @@ pub fn around(points: [Vector], origin: Vector, axes: Frame) -> Cuboid {
 // Of points that are equally far out, the first is named, so that a repeat never is.
 fn slab_around(points: [Vector], origin: Vector, axis: Vector) -> Slab {
   require not points.is_empty()
+  proved require every point in points { is_within(point, 1e100) }
+  proved require is_within(origin, 1e100), is_within(axis, 1.1)
 
   claim identical(result.axis, axis)
   claim every point in points { result.low <= height(point, origin, axis) <= result.high }
   claim has_height(points, result.lowest, origin, axis, result.low)
   claim has_height(points, result.highest, origin, axis, result.high)
 
+  prove every point in points { height(point, origin, axis).is_finite() } by {
+    height_is_finite(point, origin, axis)
+  }
+
   first = height(points[0], origin, axis)
   var slab = Slab { axis, low: first, high: first, lowest: 0, highest: 0 }
-  if first.is_nan() { panic("a box's points and axes are finite") }
   for index, point in points {
     invariant every done in points[..index] { slab.low <= height(done, origin, axis) <= slab.high }
     invariant has_height(points, slab.lowest, origin, axis, slab.low)
     invariant has_height(points, slab.highest, origin, axis, slab.high)
 
     level = height(point, origin, axis)
-    if level.is_nan() { panic("a box's points and axes are finite") }
     if level < slab.low { (slab.low, slab.lowest) = (level, index) }
     if level > slab.high { (slab.high, slab.highest) = (level, index) }
   }
@@ -143,4 +150,13 @@ pub spec fn Cuboid.rests_on(self, points: [Vector]) -> Bool {
 
 spec fn has_height(points: [Vector], index: Int, origin: Vector, axis: Vector, level: F64) -> Bool {
   0 <= index < points.size and height(points[index], origin, axis) == level
+}
+
+proof fn height_is_finite(point: Vector, origin: Vector, axis: Vector) {
+  require is_within(point, 1e100), is_within(origin, 1e100), is_within(axis, 1.1)
+
+  claim height(point, origin, axis).is_finite()
+
+  ranges.of_offset(point, origin, 1e100, 1e110)
+  ranges.of_dot(axis, point - origin)
 }

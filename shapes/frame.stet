@@ -1,6 +1,7 @@
 // Orientations in space.
 
 import vectors { Vec3, vec3 }
+import ./ranges { is_within }
 
 pub type Vector = Vec3<F64>
 
@@ -19,13 +20,66 @@ pub fn along(direction: Vector, hint: Vector) -> Frame {
 
   // If the hint was nearly parallel, what's left of it is mostly rounding, and may point anywhere.
   across = first.cross(leaning)
-  normal = if across.length_squared() > 0.25 { unit(across) } else { first.unit_perpendicular() }
-  third = normal else panic("a unit vector has a perpendicular")
+  normal = if across.length_squared() > 0.25 { unit(across) } else { none }
+  third = normal else perpendicular(first)
   [first, third.cross(first), third]
 }
 
+// Returns what's left of the y axis, or else of x, once its part along the unit vector is taken
+// out. std's `unit_perpendicular` gives the same direction, but isn't proved to find one.
+fn perpendicular(vector: Vector) -> Vector {
+  proved require is_near_unit(vector)
+
+  rest = if vector.dominant_axis() == 1 {
+    upright[0] - vector * vector.x
+  } else {
+    upright[1] - vector * vector.y
+  }
+
+  prove is_within(rest, 3.0)
+  prove rest.x.abs() >= 0.1 or rest.y.abs() >= 0.1 or rest.z.abs() >= 0.1 by {
+    cases vector.x.abs() <= 0.5
+    cases vector.y.abs() <= 0.5
+  }
+
+  unit(rest) else never
+}
+
 // Scaling comes first, since the square of a very short vector's length would lose its digits.
-pub fn unit(vector: Vector) -> Vector? { (vector / vector.max_abs_component()).normalize() }
+pub fn unit(vector: Vector) -> Vector? {
+  claim (result is not none) == has_direction(vector)
+  claim if result is some(direction) { is_near_unit(direction) }
+
+  largest = vector.max_abs_component()
+  scaled = vector / largest
+  prove if has_direction(vector) {
+    scaled.normalize() is some(direction) and is_near_unit(direction)
+  } by {
+    ranges.of_ratio(vector.x, largest)
+    ranges.of_ratio(vector.y, largest)
+    ranges.of_ratio(vector.z, largest)
+    normalizes(scaled)
+  }
+
+  prove if not has_direction(vector) { scaled.length_squared().is_nan() }
+  scaled.normalize()
+}
+
+// Whether the axes are unit vectors at right angles, in right-handed order, apart from rounding.
+pub fn is_square(frame: Frame) -> Bool {
+  [u, v, w] = frame
+  stands_square(u, v, w)
+    and stands_square(v, w, u)
+    and stands_square(w, u, v)
+    and is_within(u.cross(v) - w, 1e-13)
+}
+
+pub fn stands_square(axis: Vector, second: Vector, third: Vector) -> Bool {
+  is_within(axis, 1.1)
+    and (axis.dot(axis) - 1.0).abs() <= 1e-13
+    and axis.dot(second).abs() <= 1e-13
+    and axis.dot(third).abs() <= 1e-13
+}
 
 // A box has 24 frames, which only differ in how its edges are named. This returns the one that's
 // the smallest turn from upright.
@@ -68,3 +122,20 @@ pub fn spans(frame: Frame, points: [Vector]) -> [Span; 3] {
 }
 
 pub fn lengths(spans: [Span; 3]) -> [F64; 3] { per_axis(i => spans[i].length) }
+
+spec fn has_direction(vector: Vector) -> Bool { vector.is_finite() and vector != Vector.zero() }
+
+spec fn is_near_unit(vector: Vector) -> Bool {
+  is_within(vector, 1.1) and vector.max_abs_component() >= 0.4
+}
+
+proof fn normalizes(scaled: Vector) {
+  require is_within(scaled, 1.0)
+  require scaled.x.abs() == 1.0 or scaled.y.abs() == 1.0 or scaled.z.abs() == 1.0
+
+  claim scaled.normalize() is some(direction) and is_near_unit(direction)
+
+  prove 0.99 <= scaled.length_squared() <= 3.1
+  prove 0.99 <= scaled.length() <= 2.0
+  prove 0.45 <= 1.0 / scaled.length() <= 1.02
+}

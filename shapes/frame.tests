@@ -25,3 +25,12 @@ test "the frame nearest upright is right-handed, and none of the 24 is nearer" (
     }
   }
 }
+
+test "a frame isn't square if it's empty, stretched, skewed, mirrored or not a number" {
+  [u, v, w] = along(vec3(1.0, 2.0, 3.0), vec3(0.0, 1.0, 0.0))
+  expect is_square([u, v, w]) and is_square(upright)
+  expect not is_square([Vector.zero(); 3])
+  for wrong in [u * (1.0 + 1e-12), u + v * 1e-12, -u, u * F64.nan()] {
+    expect not is_square([wrong, v, w]) and not is_square([v, w, wrong])
+  }
+}
