@@ -262,19 +262,27 @@ fn is_worth_tilting(tilted: Cuboid, upright: Cuboid, rounding: F64) -> Bool {
   claim if result { is_no_larger(tilted, upright, rounding) }
 
   (before, after) = (cuboid.room(upright.size(), rounding), cuboid.room(tilted.size(), rounding))
-  after < before and before - after > before * 1e-12
+  if after < before and before - after > before * 1e-12 { return true }
+
+  // Room counts a side of no length as long as the rounding. So a line that's barely longer than
+  // that gains no room by tilting, but its upright box would label it flat or solid.
+  long_sides(tilted, rounding) < long_sides(upright, rounding) and tilted.volume() < before
 }
 
 fn layout_of(box: Cuboid, tolerance: F64) -> Layout {
   claim (result is :solid) == has_volume(box, tolerance)
 
-  [a, b, c] = box.size()
-  match Int(a > tolerance) + Int(b > tolerance) + Int(c > tolerance) {
+  match long_sides(box, tolerance) {
     0 => :single_point
     1 => :straight
     2 => :flat
     else => :solid
   }
+}
+
+fn long_sides(box: Cuboid, tolerance: F64) -> Int {
+  [a, b, c] = box.size()
+  Int(a > tolerance) + Int(b > tolerance) + Int(c > tolerance)
 }
 
 fn check(positions: [Vec3<F64>]) fails Problem {
@@ -360,12 +368,16 @@ pub spec fn lists_within(
     }
 }
 
-// The box is the other one, or has less volume once no side counts as shorter than the rounding.
+// The box is the other one, or has less volume once no side counts as shorter than the rounding. If
+// it's the flatter of the two, its own sides count as they are.
 pub spec fn is_no_larger(box: Cuboid, other: Cuboid, rounding: F64) -> Bool {
   ([a, b, c], [x, y, z]) = (box.size(), other.size())
+  limit = max(x, rounding) * max(y, rounding) * max(z, rounding)
+  is_flatter = Int(a > rounding) + Int(b > rounding) + Int(c > rounding)
+    < Int(x > rounding) + Int(y > rounding) + Int(z > rounding)
   identical(box, other)
-    or max(a, rounding) * max(b, rounding) * max(c, rounding)
-      < max(x, rounding) * max(y, rounding) * max(z, rounding)
+    or max(a, rounding) * max(b, rounding) * max(c, rounding) < limit
+    or (is_flatter and a * b * c < limit)
 }
 
 // A capsule wins exactly when the snug box has a volume and the capsule has less. The upright box

@@ -30,6 +30,8 @@ pub fn along(direction: Vector, hint: Vector) -> Frame {
 fn perpendicular(vector: Vector) -> Vector {
   proved require is_near_unit(vector)
 
+  claim is_near_unit(result)
+
   rest = if vector.dominant_axis() == 1 {
     upright[0] - vector * vector.x
   } else {

@@ -68,3 +68,15 @@ test "one point gets a box of no size, whose every face names it" {
   expect fit.shape.center() == vec3(1.0, 2.0, 3.0) and fit.shape.size() == [0.0, 0.0, 0.0]
   expect fit.shape.faces().all(face => face.point == 0)
 }
+
+// The upright box of each has sides just over the rounding, and so takes less room than the true
+// one.
+test "a line or a ribbon that's barely wider than the rounding keeps its label" {
+  start = vec3(1.0, 1.0, 1.0)
+  step = F64(each(9..20)) * F64.epsilon()
+  pair = [start, start + vec3(step, step, each(0.0, step))]
+  expect snug.fit_box(pair, p => p).layout == :straight
+
+  ribbon = [0.0, 1.0].flat_map(x => [vec3(x, 0.0, 0.0), vec3(x, 5.0 * step, 5.0 * step)])
+  expect snug.fit_box(ribbon, p => p).layout == :flat
+}
