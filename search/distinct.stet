@@ -1,6 +1,7 @@
 // Leaves out the repeats of each position.
 
 import ../shapes/frame { Vector }
+import ../shapes/zeros { have_same_positions }
 
 pub data Distinct {
   // Each position once, ordered by x, y and then z.
@@ -105,6 +106,26 @@ pub spec fn precedes(a: Vector, b: Vector) -> Bool {
 
 spec fn is_entry_of(entry: Entry, points: [Vector]) -> Bool {
   0 <= entry.1 < points.size and identical(entry.0, points[entry.1])
+}
+
+pub proof fn ignores_repeats(points: [Vector], others: [Vector]) {
+  require have_same_positions(points, others)
+  require every point in points { point.is_finite() }
+  require every point in others { point.is_finite() }
+
+  claim identical(Distinct(points).positions, Distinct(others).positions)
+
+  prove every a in points {
+    every b in others {
+      if a == b { identical(canonical(a), canonical(b)) }
+    }
+  } by {
+    zeros.lose_their_sign(a.x, b.x)
+    zeros.lose_their_sign(a.y, b.y)
+    zeros.lose_their_sign(a.z, b.z)
+  }
+
+  same_members_sorted(Distinct(points).positions, Distinct(others).positions, precedes)
 }
 
 proof fn dedup_keeps_firsts(sorted: [Entry]) {

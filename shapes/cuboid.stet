@@ -2,6 +2,7 @@
 
 import ./frame { Frame, Vector, per_axis }
 import ./ranges { is_within }
+import ./zeros { have_same_positions }
 
 // A box is stored as the very numbers that its points were measured by, and not as a center and a
 // size, which would have to be rounded. So `contains` needs no margin.
@@ -46,8 +47,8 @@ fn slab_around(points: [Vector], origin: Vector, axis: Vector) -> Slab {
 
   claim identical(result.axis, axis)
   claim every point in points { result.low <= height(point, origin, axis) <= result.high }
-  claim has_height(points, result.lowest, origin, axis, result.low)
-  claim has_height(points, result.highest, origin, axis, result.high)
+  claim is_first_at(points, result.lowest, origin, axis, result.low)
+  claim is_first_at(points, result.highest, origin, axis, result.high)
 
   prove every point in points { height(point, origin, axis).is_finite() } by {
     height_is_finite(point, origin, axis)
@@ -57,8 +58,8 @@ fn slab_around(points: [Vector], origin: Vector, axis: Vector) -> Slab {
   var slab = Slab { axis, low: first, high: first, lowest: 0, highest: 0 }
   for index, point in points {
     invariant every done in points[..index] { slab.low <= height(done, origin, axis) <= slab.high }
-    invariant has_height(points, slab.lowest, origin, axis, slab.low)
-    invariant has_height(points, slab.highest, origin, axis, slab.high)
+    invariant is_first_at(points, slab.lowest, origin, axis, slab.low)
+    invariant is_first_at(points, slab.highest, origin, axis, slab.high)
 
     level = height(point, origin, axis)
     if level < slab.low { (slab.low, slab.lowest) = (level, index) }
@@ -140,16 +141,25 @@ fn Cuboid.point_at(self, fractions: [F64; 3]) -> Vector {
   @origin + offset
 }
 
-// Each face names one of the points, and that point is exactly level with the face.
+// Each face names one of the points, which is the first that's exactly level with the face.
 pub spec fn Cuboid.rests_on(self, points: [Vector]) -> Bool {
   every i in 0..3 {
-    has_height(points, @faces()[2 * i].point, @origin, @slabs[i].axis, @slabs[i].low)
-      and has_height(points, @faces()[2 * i + 1].point, @origin, @slabs[i].axis, @slabs[i].high)
+    is_first_at(points, @faces()[2 * i].point, @origin, @slabs[i].axis, @slabs[i].low)
+      and is_first_at(points, @faces()[2 * i + 1].point, @origin, @slabs[i].axis, @slabs[i].high)
   }
 }
 
-spec fn has_height(points: [Vector], index: Int, origin: Vector, axis: Vector, level: F64) -> Bool {
-  0 <= index < points.size and height(points[index], origin, axis) == level
+spec fn is_first_at(
+  points: [Vector],
+  index: Int,
+  origin: Vector,
+  axis: Vector,
+  level: F64,
+) -> Bool {
+  0 <= index < points.size
+    and level.is_finite()
+    and identical(height(points[index], origin, axis), level)
+    and every earlier in 0..index { height(points[earlier], origin, axis) != level }
 }
 
 proof fn height_is_finite(point: Vector, origin: Vector, axis: Vector) {
@@ -159,4 +169,57 @@ proof fn height_is_finite(point: Vector, origin: Vector, axis: Vector) {
 
   ranges.of_offset(point, origin, 1e100, 1e110)
   ranges.of_dot(axis, point - origin)
+}
+
+pub proof fn ignores_repeats(points: [Vector], others: [Vector], origin: Vector, axes: Frame) {
+  require points.size > 0, others.size > 0, have_same_positions(points, others)
+  require every point in points { is_within(point, 1e100) }
+  require every point in others { is_within(point, 1e100) }
+  require is_within(origin, 1e100), frame.is_square(axes)
+
+  spec box = around(points, origin, axes)
+  spec other = around(others, origin, axes)
+
+  claim box.coincides_with(other) and box.size() == other.size()
+  claim if identical(points, others.first_items(points.size)) { identical(box, other) }
+
+  slab_ignores_repeats(points, others, origin, axes[0])
+  slab_ignores_repeats(points, others, origin, axes[1])
+  slab_ignores_repeats(points, others, origin, axes[2])
+}
+
+// The boxes have the same six planes for their faces, whichever points those name.
+pub spec fn Cuboid.coincides_with(self, other: Cuboid) -> Bool {
+  identical(@origin, other.origin) and identical(@axes(), other.axes()) and every i in 0..3 {
+    @slabs[i].low == other.slabs[i].low and @slabs[i].high == other.slabs[i].high
+  }
+}
+
+proof fn slab_ignores_repeats(points: [Vector], others: [Vector], origin: Vector, axis: Vector) {
+  require points.size > 0, others.size > 0, have_same_positions(points, others)
+  require every point in points { is_within(point, 1e100) }
+  require every point in others { is_within(point, 1e100) }
+  require is_within(origin, 1e100), is_within(axis, 1.1)
+
+  spec slab = slab_around(points, origin, axis)
+  spec other = slab_around(others, origin, axis)
+
+  claim slab.low == other.low and slab.high == other.high
+  claim slab.high - slab.low == other.high - other.low
+  claim if identical(points, others.first_items(points.size)) { identical(slab, other) }
+
+  prove every a in points {
+    every b in others {
+      if a == b { height(a, origin, axis) == height(b, origin, axis) }
+    }
+  } by {
+    ranges.of_offset(a, origin, 1e100, 1e110)
+    zeros.in_offset(a, b, origin, origin)
+    zeros.in_dot(axis, axis, a - origin, b - origin)
+  }
+
+  prove others.has(points[slab.lowest]) and others.has(points[slab.highest])
+  prove points.has(others[other.lowest]) and points.has(others[other.highest])
+  prove slab.low == other.low and slab.high == other.high
+  zeros.in_arithmetic(slab.high, other.high, slab.low, other.low)
 }

@@ -8,7 +8,7 @@ pub fn is_within(vector: Vec3<F64>, limit: F64) -> Bool {
   vector.x.abs() <= limit and vector.y.abs() <= limit and vector.z.abs() <= limit
 }
 
-proof fn of_sum(a: F64, b: F64, limit: F64) {
+pub proof fn of_sum(a: F64, b: F64, limit: F64) {
   require a.abs() <= limit, b.abs() <= limit, limit <= 1e300
 
   claim -limit + -limit <= a + b <= limit + limit
@@ -26,7 +26,7 @@ proof fn of_difference(a: F64, b: F64, limit: F64) {
   prove -limit - limit <= -limit - b <= a - b <= limit - b <= limit - -limit
 }
 
-proof fn of_product(a: F64, b: F64) {
+pub proof fn of_product(a: F64, b: F64) {
   require a.abs() <= 1e110, b.abs() <= 1e110
 
   claim (a * b).abs() <= 1e221
