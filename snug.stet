@@ -12,6 +12,9 @@ import ./search/distinct { Distinct, is_first }
 import ./shapes/capsule
 import ./shapes/cuboid
 import ./shapes/frame
+import ./shapes/zeros { have_same_positions }
+
+part proofs/repeats
 
 pub type Capsule = capsule.Capsule
 pub type Cuboid = cuboid.Cuboid
@@ -110,7 +113,7 @@ pub fn compare<T>(
       and result.capsule.layout == result.tilted_box.layout
   }
 
-  Survey(points.map(point => position(point)), tolerance).comparison()
+  Survey(positions_of(points, position), tolerance).comparison()
 }
 
 // Returns a snug box around the points, tilted if that makes it smaller.
@@ -134,7 +137,7 @@ pub fn fit_box<T>(
     is_no_larger(result.shape, fit_upright_box(points, position), result.rounding)
   }
 
-  survey = Survey(points.map(point => position(point)), tolerance)
+  survey = Survey(positions_of(points, position), tolerance)
   survey.box_fit(survey.snug_box)
 }
 
@@ -154,7 +157,7 @@ pub fn fit_capsule<T>(
 
   claim if succeeds { lists_capsule_contacts(result, positions, tolerance) }
 
-  Survey(points.map(point => position(point)), tolerance).capsule_fit()
+  Survey(positions_of(points, position), tolerance).capsule_fit()
 }
 
 // Returns the smallest box around the points whose edges run along x, y and z.
@@ -171,7 +174,11 @@ pub fn fit_upright_box<T>(points: [T], position: pure fn(T) -> Vec3<F64>) -> Cub
     result.rests_on(given) and identical(result.axes(), frame.upright)
   }
 
-  upright_around(points.map(point => position(point)))
+  upright_around(positions_of(points, position))
+}
+
+fn positions_of<T>(points: [T], position: pure fn(T) -> Vec3<F64>) -> List<Vec3<F64>> {
+  points.map(point => position(point))
 }
 
 fn upright_around(positions: [Vec3<F64>]) -> Cuboid fails Problem {

@@ -180,7 +180,7 @@ pub proof fn ignores_repeats(points: [Vector], others: [Vector], origin: Vector,
   spec box = around(points, origin, axes)
   spec other = around(others, origin, axes)
 
-  claim box.coincides_with(other) and box.size() == other.size()
+  claim box.coincides_with(other) and identical(box.size(), other.size())
   claim if identical(points, others.first_items(points.size)) { identical(box, other) }
 
   slab_ignores_repeats(points, others, origin, axes[0])
@@ -205,7 +205,7 @@ proof fn slab_ignores_repeats(points: [Vector], others: [Vector], origin: Vector
   spec other = slab_around(others, origin, axis)
 
   claim slab.low == other.low and slab.high == other.high
-  claim slab.high - slab.low == other.high - other.low
+  claim identical(slab.high - slab.low, other.high - other.low)
   claim if identical(points, others.first_items(points.size)) { identical(slab, other) }
 
   prove every a in points {
@@ -221,5 +221,9 @@ proof fn slab_ignores_repeats(points: [Vector], others: [Vector], origin: Vector
   prove others.has(points[slab.lowest]) and others.has(points[slab.highest])
   prove points.has(others[other.lowest]) and points.has(others[other.highest])
   prove slab.low == other.low and slab.high == other.high
-  zeros.in_arithmetic(slab.high, other.high, slab.low, other.low)
+  prove if slab.low == slab.high {
+    slab.lowest == slab.highest and other.lowest == other.highest
+  }
+
+  zeros.in_length(slab.low, slab.high, other.low, other.high)
 }

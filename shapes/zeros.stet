@@ -48,3 +48,12 @@ pub proof fn lose_their_sign(a: F64, b: F64) {
 
   claim identical(a + 0.0, b + 0.0)
 }
+
+pub proof fn in_length(low: F64, high: F64, other_low: F64, other_high: F64) {
+  require low == other_low, high == other_high, low.is_finite(), high.is_finite()
+  require low < high or (identical(low, high) and identical(other_low, other_high))
+
+  claim identical(high - low, other_high - other_low)
+
+  in_arithmetic(high, other_high, low, other_low)
+}
