@@ -95,6 +95,11 @@ pub fn compare<T>(
     result.upright_box.shape.rests_on(positions) and result.tilted_box.shape.rests_on(positions)
   }
 
+  claim if succeeds {
+    result.upright_box.shape.is_collider_for(positions)
+      and result.tilted_box.shape.is_collider_for(positions)
+  }
+
   claim if succeeds { identical(result.upright_box.shape.axes(), frame.upright) }
   claim if succeeds {
     is_no_larger(result.tilted_box.shape, result.upright_box.shape, result.tilted_box.rounding)
@@ -131,6 +136,7 @@ pub fn fit_box<T>(
   }
 
   claim if succeeds { result.shape.rests_on(positions) }
+  claim if succeeds { result.shape.is_collider_for(positions) }
   claim if succeeds { is_labeled(result, tolerance) }
   claim if succeeds { lists_box_contacts(result, positions, tolerance) }
   claim if succeeds {
@@ -174,6 +180,8 @@ pub fn fit_upright_box<T>(points: [T], position: pure fn(T) -> Vec3<F64>) -> Cub
     result.rests_on(given) and identical(result.axes(), frame.upright)
   }
 
+  claim if succeeds { result.is_collider_for(given) }
+
   upright_around(positions_of(points, position))
 }
 
@@ -202,6 +210,7 @@ type Survey {
   tolerance: F64,
 } where not positions.is_empty()
   claim is_measurable(@positions) and is_in_range(@cloud.origin)
+  claim @upright_box.is_collider_for(@positions) and @snug_box.is_collider_for(@positions)
   claim distinct.are_firsts(@first_indexes, @positions)
 
 fn Survey.new(take positions: List<Vec3<F64>>, tolerance: Tolerance) -> Survey fails Problem {

@@ -1,7 +1,7 @@
 // The points in the form that the searches use.
 
 import ../shapes/frame { Vector }
-import ../shapes/ranges { is_within }
+import ../shapes/ranges { is_among, is_within }
 
 // The volume of anything smaller would be too small for an F64.
 const min_rounding = 1e-100
@@ -22,11 +22,11 @@ pub fn Cloud.new(take positions: List<Vector>) -> Cloud {
   require not positions.is_empty()
   proved require every position in positions { is_within(position, 1e100) }
 
-  claim is_within(result.origin, 1e100)
+  claim is_within(result.origin, 1e100) and is_among(result.origin, old positions)
 
   var low = positions[0], high = positions[0]
   for position in positions {
-    invariant is_within(low, 1e100)
+    invariant is_within(low, 1e100) and is_among(low, positions)
 
     (low, high) = (low.min(position), high.max(position))
   }

@@ -4,6 +4,8 @@ import ./frame { Frame, Vector, per_axis }
 import ./ranges { is_within }
 import ./zeros { have_same_positions }
 
+part proofs/collider
+
 // A box is stored as the very numbers that its points were measured by, and not as a center and a
 // size, which would have to be rounded. So `contains` needs no margin.
 pub type Cuboid { origin: Vector, slabs: [Slab; 3] }
@@ -28,6 +30,9 @@ pub fn around(points: [Vector], origin: Vector, axes: Frame) -> Cuboid {
   claim every point in points { result.contains(point) }
   claim result.rests_on(points)
   claim identical(result.axes(), axes)
+  claim if ranges.is_among(origin, points) { result.is_collider_for(points) } by {
+    makes_a_collider(result, points)
+  }
 
   Cuboid {
     origin,
@@ -148,6 +153,84 @@ pub spec fn Cuboid.rests_on(self, points: [Vector]) -> Bool {
       and is_first_at(points, @faces()[2 * i + 1].point, @origin, @slabs[i].axis, @slabs[i].high)
   }
 }
+
+// A caller can rebuild the box from its numbers. The slack and the range of sizes are what the
+// prover can follow. Tests hold every size to the much smaller `rounding`.
+pub spec fn Cuboid.is_collider_for(self, points: [Vector]) -> Bool {
+  opaque
+  frame.is_square(@axes())
+    and (every i in 0..3 {
+      identical(@faces()[2 * i].normal, -@axes()[i])
+        and identical(@faces()[2 * i + 1].normal, @axes()[i])
+    })
+    and every reach: F64 {
+      if 1e-20 <= reach <= 1e20 and every point in points { is_within(point, reach) } {
+        @fits_within(points, 1e-10 * reach)
+      }
+    }
+}
+
+// The center, the corners and the faces' centers are each where they should be among the points.
+pub spec fn Cuboid.fits_within(self, points: [Vector], slack: F64) -> Bool {
+  @is_placed(@center(), [0.5, 0.5, 0.5], points, slack)
+    and @corners().size == 8
+    and (every k in 0..8 {
+      @is_placed(@corners()[k], corner_fractions(k), points, slack)
+    })
+    and every k in 0..6 {
+      @is_placed(@faces()[k].center, face_fractions(k), points, slack)
+    }
+}
+
+spec fn corner_fractions(index: Int) -> [F64; 3] {
+  [
+    if index is 1 | 3 | 5 | 7 { 1.0 } else { 0.0 },
+    if index is 2 | 3 | 6 | 7 { 1.0 } else { 0.0 },
+    if index is 4 | 5 | 6 | 7 { 1.0 } else { 0.0 },
+  ]
+}
+
+spec fn face_fractions(index: Int) -> [F64; 3] {
+  side = if index % 2 == 0 { 0.0 } else { 1.0 }
+  if index < 2 { [side, 0.5, 0.5] } else if index < 4 { [0.5, side, 0.5] } else { [0.5, 0.5, side] }
+}
+
+// A box that's built from `axes()` and `size()`, with the spot at these fractions of the way along
+// it, holds every point and rests on those that `faces()` names.
+spec fn Cuboid.is_placed(
+  self,
+  spot: Vector,
+  fractions: [F64; 3],
+  points: [Vector],
+  slack: F64,
+) -> Bool {
+  opaque
+  every i in 0..3 {
+    named = (@faces()[2 * i].point, @faces()[2 * i + 1].point)
+    side_is_placed(@axes()[i], @size()[i], named, spot, fractions[i], points, slack)
+  }
+}
+
+spec fn side_is_placed(
+  axis: Vector,
+  side: F64,
+  named: (Int, Int),
+  spot: Vector,
+  fraction: F64,
+  points: [Vector],
+  slack: F64,
+) -> Bool {
+  opaque
+  (back, front) = ends(side, fraction)
+  (every point in points { back - slack <= axis.dot(point - spot) <= front + slack })
+    and points.get(named.0) is some(lowest)
+    and axis.dot(lowest - spot) <= back + slack
+    and points.get(named.1) is some(highest)
+    and axis.dot(highest - spot) >= front - slack
+}
+
+// Where a side begins and ends, as seen from this fraction of the way along it.
+spec fn ends(side: F64, fraction: F64) -> (F64, F64) { (-side * fraction, side * (1.0 - fraction)) }
 
 spec fn is_first_at(
   points: [Vector],

@@ -8,6 +8,13 @@ pub fn is_within(vector: Vec3<F64>, limit: F64) -> Bool {
   vector.x.abs() <= limit and vector.y.abs() <= limit and vector.z.abs() <= limit
 }
 
+// Each of the corner's coordinates is that of one of the points.
+pub spec fn is_among(corner: Vec3<F64>, points: [Vec3<F64>]) -> Bool {
+  (any point in points { point.x == corner.x })
+    and (any point in points { point.y == corner.y })
+    and any point in points { point.z == corner.z }
+}
+
 pub proof fn of_sum(a: F64, b: F64, limit: F64) {
   require a.abs() <= limit, b.abs() <= limit, limit <= 1e300
 
