@@ -7,7 +7,7 @@ must not panic
 import vectors { Vec3 }
 import ./search/boxes
 import ./search/capsules
-import ./search/cloud { Cloud }
+import ./search/cloud { Cloud, is_rounding_of, rounding_ignores_repeats }
 import ./search/distinct { Distinct, is_first }
 import ./shapes/capsule
 import ./shapes/cuboid
@@ -111,6 +111,12 @@ pub fn compare<T>(
       and lists_capsule_contacts(result.capsule, positions, tolerance)
   }
 
+  claim if succeeds {
+    is_rounding_of(result.upright_box.rounding, positions)
+      and is_rounding_of(result.tilted_box.rounding, positions)
+      and is_rounding_of(result.capsule.rounding, positions)
+  }
+
   claim if succeeds { names_the_tightest(result) }
   claim if succeeds {
     is_labeled(result.tilted_box, tolerance)
@@ -137,6 +143,7 @@ pub fn fit_box<T>(
 
   claim if succeeds { result.shape.rests_on(positions) }
   claim if succeeds { result.shape.is_collider_for(positions) }
+  claim if succeeds { is_rounding_of(result.rounding, positions) }
   claim if succeeds { is_labeled(result, tolerance) }
   claim if succeeds { lists_box_contacts(result, positions, tolerance) }
   claim if succeeds {
@@ -161,6 +168,7 @@ pub fn fit_capsule<T>(
     every point in positions { result.shape.contains(point) }
   }
 
+  claim if succeeds { is_rounding_of(result.rounding, positions) }
   claim if succeeds { lists_capsule_contacts(result, positions, tolerance) }
 
   Survey(positions_of(points, position), tolerance).capsule_fit()
@@ -211,12 +219,15 @@ type Survey {
 } where not positions.is_empty()
   claim is_measurable(@positions) and is_in_range(@cloud.origin)
   claim @upright_box.is_collider_for(@positions) and @snug_box.is_collider_for(@positions)
+  claim is_rounding_of(@cloud.rounding, @positions)
   claim distinct.are_firsts(@first_indexes, @positions)
 
 fn Survey.new(take positions: List<Vec3<F64>>, tolerance: Tolerance) -> Survey fails Problem {
   check(positions)
   Distinct { positions: each_once, first_indexes } = Distinct(positions)
+  spec kept = each_once
   cloud = Cloud(each_once)
+  proof rounding_ignores_repeats(cloud.rounding, kept, positions)
   upright = cuboid.around(positions, cloud.origin, frame.upright)
   tilted = cuboid.around(positions, cloud.origin, boxes.best_frame(cloud))
   Survey {

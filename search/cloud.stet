@@ -2,6 +2,7 @@
 
 import ../shapes/frame { Vector }
 import ../shapes/ranges { is_among, is_within }
+import ../shapes/zeros { have_same_positions }
 
 // The volume of anything smaller would be too small for an F64.
 const min_rounding = 1e-100
@@ -23,17 +24,62 @@ pub fn Cloud.new(take positions: List<Vector>) -> Cloud {
   proved require every position in positions { is_within(position, 1e100) }
 
   claim is_within(result.origin, 1e100) and is_among(result.origin, old positions)
+  claim is_rounding_of(result.rounding, old positions)
 
   var low = positions[0], high = positions[0]
-  for position in positions {
+  for index, position in positions {
     invariant is_within(low, 1e100) and is_among(low, positions)
+    invariant is_within(high, 1e100) and is_among(high, positions)
+    invariant every done in positions[..index] { is_between(done, low, high) }
 
     (low, high) = (low.min(position), high.max(position))
   }
 
+  proof bounds_give_rounding(low, high, positions)
   for edit position in positions { position -= low }
 
   magnitude = max(low.max_abs_component(), high.max_abs_component())
   rounding = F64.epsilon() * (8.0 * magnitude + 32.0 * (high - low).length())
   Cloud { origin: low, offsets: positions, rounding: max(rounding, min_rounding) }
+}
+
+// NOTES.md's rule, for the lowest and the highest corner of the points' upright box.
+pub spec fn is_rounding_of(rounding: F64, points: [Vector]) -> Bool {
+  opaque
+  any corners: (Vector, Vector) {
+    are_bounds(corners, points) and identical(rounding, rounding_between(corners))
+  }
+}
+
+spec fn rounding_between(corners: (Vector, Vector)) -> F64 {
+  (low, high) = corners
+  largest = max(low.max_abs_component(), high.max_abs_component())
+  max(F64.epsilon() * (8.0 * largest + 32.0 * (high - low).length()), 1e-100)
+}
+
+spec fn are_bounds(corners: (Vector, Vector), points: [Vector]) -> Bool {
+  (low, high) = corners
+  is_among(low, points)
+    and is_among(high, points)
+    and every point in points { is_between(point, low, high) }
+}
+
+spec fn is_between(point: Vector, low: Vector, high: Vector) -> Bool {
+  low.x <= point.x <= high.x and low.y <= point.y <= high.y and low.z <= point.z <= high.z
+}
+
+proof fn bounds_give_rounding(low: Vector, high: Vector, points: [Vector]) {
+  require are_bounds((low, high), points)
+
+  claim is_rounding_of(rounding_between((low, high)), points)
+}
+
+pub proof fn rounding_ignores_repeats(rounding: F64, points: [Vector], others: [Vector]) {
+  require is_rounding_of(rounding, points), have_same_positions(points, others)
+
+  claim is_rounding_of(rounding, others)
+
+  prove every corners: (Vector, Vector) {
+    if are_bounds(corners, points) { are_bounds(corners, others) }
+  }
 }

@@ -17,7 +17,7 @@ pub fn Distinct.new(points: [Vector]) -> Distinct {
   proved require every point in points { point.is_finite() }
 
   claim result.positions.is_empty() == points.is_empty()
-  claim every kept in result.positions { points.has(kept) }
+  claim have_same_positions(result.positions, points)
   claim are_firsts(result.first_indexes, points)
   claim result.positions.strictly_sorted(precedes)
   claim every point in points {
