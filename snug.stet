@@ -3,6 +3,7 @@
 pub module
 
 must not panic
+must terminate
 
 import vectors { Vec3 }
 import ./search/boxes
@@ -14,7 +15,7 @@ import ./shapes/cuboid
 import ./shapes/frame
 import ./shapes/zeros { have_same_positions }
 
-part proofs/repeats
+part proofs/agreement, proofs/repeats
 
 pub type Capsule = capsule.Capsule
 pub type Cuboid = cuboid.Cuboid

@@ -83,3 +83,27 @@ pub proof fn rounding_ignores_repeats(rounding: F64, points: [Vector], others: [
     if are_bounds(corners, points) { are_bounds(corners, others) }
   }
 }
+
+pub proof fn rounding_is_positive(rounding: F64, points: [Vector]) {
+  require is_rounding_of(rounding, points), every point in points { is_within(point, 1e100) }
+
+  claim rounding > 0.0
+
+  prove every corners: (Vector, Vector) {
+    if are_bounds(corners, points) { rounding_between(corners) > 0.0 }
+  } by {
+    formula_is_positive(corners.0, corners.1)
+  }
+}
+
+proof fn formula_is_positive(low: Vector, high: Vector) {
+  require is_within(low, 1e100), is_within(high, 1e100)
+
+  claim rounding_between((low, high)) > 0.0
+
+  span = high - low
+  ranges.of_offset(high, low, 1e100, 1e110)
+  prove span.x * span.x >= 0.0 and span.y * span.y >= 0.0 and span.z * span.z >= 0.0
+  prove span.length() >= 0.0
+  prove max(low.max_abs_component(), high.max_abs_component()) >= 0.0
+}
