@@ -75,6 +75,4 @@ proof fn named_points_touch(fit: Fit<Cuboid>, points: [Vec3<F64>], tolerance: To
   cloud.rounding_is_positive(fit.rounding, points)
   cuboid.named_points_have_no_clearance(fit.shape, points)
   prove fit.shape.dimensions()[2] * 1e-6 >= 0.0
-  prove max(max(tolerance, fit.rounding), fit.shape.dimensions()[2] * 1e-6) >= 0.0
-  prove every face in fit.shape.faces() { is_first(points, face.point) }
 }

@@ -24,7 +24,6 @@ fn box_ignores_later_repeats(
   (fit, again) = (fit_box(points, itself, tolerance), fit_box(others, itself, tolerance))
   spec few = positions_of(points, itself)
   spec many = positions_of(others, itself)
-  prove identical(few, points) and identical(many, others)
   spec survey = Survey(few, tolerance)
   spec other = Survey(many, tolerance)
   proof surveys_agree(few, many, tolerance)
@@ -88,7 +87,6 @@ fn box_ignores_order(
   (fit, again) = (fit_box(points, itself, tolerance), fit_box(others, itself, tolerance))
   spec few = positions_of(points, itself)
   spec many = positions_of(others, itself)
-  prove identical(few, points) and identical(many, others)
   proof surveys_agree(few, many, tolerance)
   proof_only(
     fit.shape.coincides_with(again.shape)
@@ -191,6 +189,7 @@ proof fn comparisons_agree(survey: Survey, other: Survey) {
 
   claim identical(survey.comparison(), other.comparison())
 
+  // It's made of three fits.
   box_fits_agree(survey, other, survey.upright_box)
   box_fits_agree(survey, other, survey.snug_box)
   capsule_fits_agree(survey, other)

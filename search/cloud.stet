@@ -78,10 +78,6 @@ pub proof fn rounding_ignores_repeats(rounding: F64, points: [Vector], others: [
   require is_rounding_of(rounding, points), have_same_positions(points, others)
 
   claim is_rounding_of(rounding, others)
-
-  prove every corners: (Vector, Vector) {
-    if are_bounds(corners, points) { are_bounds(corners, others) }
-  }
 }
 
 pub proof fn rounding_is_positive(rounding: F64, points: [Vector]) {

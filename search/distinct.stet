@@ -115,6 +115,7 @@ pub proof fn ignores_repeats(points: [Vector], others: [Vector]) {
 
   claim identical(Distinct(points).positions, Distinct(others).positions)
 
+  // Adding zero works on each coordinate by itself.
   prove every a in points {
     every b in others {
       if a == b { identical(canonical(a), canonical(b)) }

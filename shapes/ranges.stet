@@ -49,8 +49,6 @@ pub proof fn of_share(whole: F64, fraction: F64) {
   require whole.abs() <= 1e105, 0.0 <= fraction <= 1.0
 
   claim (whole * fraction).abs() <= 1e105
-
-  prove -1e105 * 1.0 <= -1e105 * fraction <= whole * fraction <= 1e105 * fraction <= 1e105 * 1.0
 }
 
 pub proof fn of_offset(a: Vec3<F64>, b: Vec3<F64>, limit: F64, wider: F64) {
@@ -69,6 +67,7 @@ pub proof fn of_dot(a: Vec3<F64>, b: Vec3<F64>) {
 
   claim a.dot(b).abs() <= 1e223
 
+  // It adds up three products.
   of_product(a.x, b.x)
   of_product(a.y, b.y)
   of_product(a.z, b.z)

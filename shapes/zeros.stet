@@ -14,6 +14,7 @@ pub proof fn in_offset(a: Vector, b: Vector, c: Vector, d: Vector) {
 
   claim a - c == b - d
 
+  // It goes one coordinate at a time.
   in_arithmetic(a.x, b.x, c.x, d.x)
   in_arithmetic(a.y, b.y, c.y, d.y)
   in_arithmetic(a.z, b.z, c.z, d.z)
@@ -24,6 +25,7 @@ pub proof fn in_dot(a: Vector, b: Vector, c: Vector, d: Vector) {
 
   claim a.dot(c) == b.dot(d)
 
+  // The three products are equal and finite, and then so are their sums.
   in_arithmetic(a.x, b.x, c.x, d.x)
   in_arithmetic(a.y, b.y, c.y, d.y)
   in_arithmetic(a.z, b.z, c.z, d.z)
@@ -39,8 +41,6 @@ pub proof fn in_arithmetic(a: F64, b: F64, c: F64, d: F64) {
   require a == b, c == d, a.is_finite(), c.is_finite()
 
   claim a + c == b + d and a - c == b - d and a * c == b * d
-
-  prove a + c == b + c and a - c == b - c and a * c == b * c
 }
 
 pub proof fn lose_their_sign(a: F64, b: F64) {
@@ -54,6 +54,4 @@ pub proof fn in_length(low: F64, high: F64, other_low: F64, other_high: F64) {
   require low < high or (identical(low, high) and identical(other_low, other_high))
 
   claim identical(high - low, other_high - other_low)
-
-  in_arithmetic(high, other_high, low, other_low)
 }

@@ -22,19 +22,18 @@ proof fn numbers_fit(box: Cuboid, points: [Vector], reach: F64) {
 
   claim box.fits_within(points, 1e-10 * reach)
 
+  // The center, each corner and each face all come from `point_at`.
   spot_is_placed(box, points, [0.5, 0.5, 0.5], reach)
   prove every k in 0..8 {
     box.is_placed(box.corners()[k], corner_fractions(k), points, 1e-10 * reach)
   } by {
     spot_is_placed(box, points, corner_fractions(k), reach)
-    cases k
   }
 
   prove every k in 0..6 {
     box.is_placed(box.faces()[k].center, face_fractions(k), points, 1e-10 * reach)
   } by {
     spot_is_placed(box, points, face_fractions(k), reach)
-    cases k
   }
 }
 

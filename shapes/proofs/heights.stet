@@ -42,12 +42,6 @@ proof fn slab_ignores_repeats(points: [Vector], others: [Vector], origin: Vector
   claim if identical(points, others.first_items(points.size)) { identical(slab, other) }
 
   heights_ignore_zeros(points, others, origin, axis)
-  prove others.has(points[slab.lowest]) and others.has(points[slab.highest])
-  prove points.has(others[other.lowest]) and points.has(others[other.highest])
-  prove slab.low == other.low and slab.high == other.high
-  prove if slab.low == slab.high {
-    slab.lowest == slab.highest and other.lowest == other.highest
-  }
 
   zeros.in_length(slab.low, slab.high, other.low, other.high)
 }
@@ -123,6 +117,8 @@ proof fn heights_ignore_zeros(points: [Vector], others: [Vector], origin: Vector
     }
   } by {
     ranges.of_offset(a, origin, 1e100, 1e110)
+
+    // The offsets are equal, and so their dot products are.
     zeros.in_offset(a, b, origin, origin)
     zeros.in_dot(axis, axis, a - origin, b - origin)
   }
