@@ -21,7 +21,11 @@ pub data Slope<n> { value: F64, gradient: [F64; n] }
 type Visit<n> { place: [F64; n], slope: Slope<n> }
 
 // Returns a place that's no higher than the start. The first step is `stride` times the gradient.
-pub fn minimize<n>(start: [F64; n], stride: F64, slope_at: fn([F64; n]) -> Slope<n>) -> [F64; n] {
+pub inline fn minimize<n>(
+  start: [F64; n],
+  stride: F64,
+  slope_at: fn([F64; n]) -> Slope<n>,
+) -> [F64; n] {
   var here = Visit { place: start, slope: slope_at(start) }
 
   // This estimates the inverse of the matrix of second derivatives.
@@ -40,7 +44,7 @@ pub fn minimize<n>(start: [F64; n], stride: F64, slope_at: fn([F64; n]) -> Slope
 }
 
 // Looks for a step that meets the weak Wolfe conditions, or failing that, one that gains enough.
-fn step_along<n>(
+inline fn step_along<n>(
   here: Visit<n>,
   direction: [F64; n],
   slope_at: fn([F64; n]) -> Slope<n>,

@@ -32,7 +32,7 @@ pub fn far_pair(points: [Vector]) -> (Vector, Vector) {
   (first, farthest(points, point => (point - first).length_squared()))
 }
 
-pub fn farthest(points: [Vector], reach: fn(Vector) -> F64) -> Vector {
+pub inline fn farthest(points: [Vector], reach: fn(Vector) -> F64) -> Vector {
   require not points.is_empty()
 
   var best = points[0], best_reach = reach(best)
