@@ -24,9 +24,11 @@
   least 1e-100. So a cloud that's smaller than that is labeled a single point.
 - The layout is how many sides of the fitted box are longer than the rounding and the tolerance.
 - A point touches a shape if it's within the rounding, the tolerance, or a millionth of the shape's
-  thickness. Every point of a flat cloud touches its fitted box.
-- A box stays upright unless tilting saves more than one part in 10^12.
+  thickness, which is a box's shortest side or a capsule's diameter. Every point of a flat cloud
+  touches its fitted box.
+- A box stays upright unless tilting saves more than one part in 10^12, or leaves it with fewer
+  sides that are longer than the rounding.
 - A box's axes are right-handed, and ordered to be as near to x, y and z as they can.
 - The tolerance doesn't affect which wrapper is the tightest. A negative or NaN one is a caller's
   bug, and panics.
-- A refusal names the first point at fault.
+- A refusal names the first point at fault. One that has both faults is called not finite.

@@ -2,8 +2,9 @@
 Fits a tilted box or a capsule around points in three dimensions, and says which wastes the least
 room. It's for collision shapes, parcel sizes and the like.
 
-Add it to your project with `stet add PATH/TO/THIS/FOLDER boxes/snug`. Your points can be of any
-type, with a function that gives their coordinates:
+Add it to your project with `stet add PATH/TO/THIS/FOLDER boxes/snug`, which takes most of a minute
+to prove that the package can't panic. Your points can be of any type, with a function that gives
+their coordinates:
 
 ```stet
 import boxes/snug
@@ -50,8 +51,8 @@ demo/main.stet is a longer example.
   shape elsewhere from its numbers, grow it by `rounding` on every side.
 
 The first three calls take an optional `tolerance`, for points that were measured or came from F32s.
-Points that are no thicker than that count as flat or straight, and a point that near the surface
-touches it. The shape itself doesn't change.
+Points whose fitted box is no thicker than that count as flat or straight, and a point that near the
+surface touches it. The shape itself doesn't change.
 
 A call fails if there are no points, or a coordinate is NaN, infinite or beyond 1e100, where volumes
 begin to overflow.
@@ -66,23 +67,31 @@ A fit takes a few milliseconds for a small cloud, and up to some 50 ms for a tho
 ball. Comparing all the wrappers for a million points takes about a second and 110 MB.
 
 ## What's proved
-These hold for every call that returns, in real floating-point arithmetic:
-- Every point is inside every box and capsule, as that shape's `contains` judges it.
-- Each face of a box names one of the points, and that point is exactly level with the face.
-- The fitted box is the upright box itself, or has less volume. In that comparison, a side that's
-  shorter than `rounding` counts as that long.
-- The capsule is called the tightest exactly when it has less volume than the fitted box, and every
-  side of that box is longer than `rounding`. Otherwise the fitted box is.
-- Points are refused for the reasons above, and for no others.
+These hold in real floating-point arithmetic. The claims are on the calls in snug.stet, and those
+that compare calls are in proofs/.
 
-The prover checks the generic calls with one type of point, Int. They only use a point to ask for its
+| Rule | What's proved | What's only tested |
+|-|-|-|
+| Inside | Every point is inside every box and capsule, as its `contains` judges it. | That `contains` turns away outside points. That a capsule's distances and dimensions agree with ordinary geometry. |
+| A box's numbers | Its axes are right-handed unit vectors at right angles, to 1e-13. Rebuild it from its axes and size about its center, any corner or any face's center: it holds every point, and each face meets the point that it names. That's to within 1e-10 of the largest coordinate (or 1e-30 if that's more), for coordinates up to 1e20. | Larger coordinates, and the much tighter margin of `rounding`. The order of `dimensions()`. |
+| Faces | Each face names the first point that's exactly level with it. The fitted box lists that point as touching. | That the upright box lists it too. |
+| No larger than upright | The fitted box is the upright box itself, or has less volume, once the upright box's sides count as at least `rounding` long. | How much a tilt has to save. |
+| Repeats | Repeats after the last point change no bit of any call's answer. Repeats anywhere, and any order, leave a box's six planes, its label and its rounding. | That those leave the capsule, the winner and the touching positions too. |
+| Labels | Every fit's label is how many sides of the fitted box are longer than the rounding and the tolerance. | That the search finds the plane or the line that the points are in, against exact arithmetic. |
+| Touching | Each fit lists, in rising order, exactly the points whose `clearance` from its own shape is within the margin in NOTES.md, without repeats. | That `clearance` is the distance to the surface, and that a capsule's list is never empty. |
+| Rounding | It's the formula in NOTES.md. | That it's enough to cover the arithmetic. |
+| Tightest | The capsule wins exactly when it has less volume than the fitted box, and every side of that box is longer than `rounding`. Otherwise the fitted box does. If the upright box's sides are that long too, no wrapper has less volume than the winner. | The formulas for volume. |
+| Refusals | Points are refused for the reasons above and no others. A refusal names the first point at fault, and the right fault. | Its message. |
+| No crashes | Every call ends, and nothing in the package panics, short of running out of memory. | A million points, in test/large.stet. |
+
+That the shapes are snug is only tested: bricks, capsules and a tetrahedron get their known answers,
+flat points get the smallest rectangle, and random tilts and moves find nothing smaller.
+
+**Checked on every call.** The searches aren't proved to give sensible answers, so the proofs rest on
+two checks. If a box's axes weren't square, you'd get the upright box. If a capsule's ends were beyond
+1e104, you'd get a ball about the upright box's lowest corner. No input is known to fail either check,
+and tests look for one. A negative or NaN `tolerance` panics in the caller.
+
+The prover checks the generic calls with the points that this project passes them: Ints, vectors and
+the demo's records. The laws in proofs/ are for vectors. A call only uses a point to ask for its
 coordinates.
-
-## What's only tested
-- Repeating or reordering points doesn't change a shape, and repeats at the end change nothing at all.
-- The layout labels, against exact arithmetic, and the list of touching points.
-- A box's axes are unit vectors at right angles, `contains` and the dimensions agree with ordinary
-  geometry, and `rounding` is small.
-- The shapes are snug: bricks, capsules and a tetrahedron get their known answers, flat points get
-  the smallest rectangle, and random tilts and moves find nothing smaller.
-- No input causes a panic. That no measurement is NaN is checked on every call.
