@@ -83,3 +83,15 @@ test "a box only tilts to save more than one part in 10^12" {
   points = brick(1.0, 1.0, 1.0).map(p => vec3(p.x - p.y * angle, p.y + p.x * angle, p.z))
   expect (snug.fit_box(points, p => p).shape != snug.fit_upright_box(points, p => p)) == tilts
 }
+
+// The square of a gap this small has only a few digits left.
+test "a point right beside another leaves a card flat and a rod thin" {
+  twin = vec3(0.0, (10.0).powi(each(-162..=-155)), 0.0)
+  card = [Point.zero(), twin, vec3(1.0, 1.0, 1.0), vec3(0.0, 5.0, 5.0)]
+  fits = snug.compare(card, p => p)
+  expect fits.tilted_box.layout == :flat and fits.tightest == :tilted_box
+
+  tip = vec3(100.0, 100.0, 100.0)
+  rod = [Point.zero(), twin, tip, tip + vec3(0.0, 1.0, 0.0), tip + vec3(0.0, 0.0, 1.0)]
+  expect snug.fit_box(rod, p => p).shape.volume() < 100.0 + 1e-9
+}
