@@ -1,7 +1,7 @@
 import random
 import snug { Layout }
 import vectors { vec3 }
-import ./samples { GridPoint, Placement, Point, brick, on_grid, placed, tilted }
+import ./samples { GridPoint, Placement, Point, Twin, brick, on_grid, placed, tilted }
 
 // This is exact, since the coordinates are small whole numbers.
 fn exact_layout(points: [Point]) -> Layout {
@@ -32,6 +32,17 @@ test "the label is the exact one, however the points are tilted, stretched or mo
 
   placement = Placement { stretch: [stretch[0], stretch[1], stretch[2]], tilt, distance, scale: 0 }
   expect snug.fit_box(placed(points, placement), p => p).layout == exact_layout(points)
+}
+
+// No coordinate is negative, so the gap survives being measured from the cloud's lowest corner.
+test "a point that's within the rounding of another doesn't change the label" (
+  others: [GridPoint; 4],
+  twin: Twin,
+) {
+  points = [Point.zero(), vec3(1.0, 2.0, 3.0)] + on_grid(others[..each(0, 1, 4)]).map(p => p.abs())
+  for beside in twin.positions() {
+    expect snug.fit_box(points + [beside], p => p).layout == exact_layout(points)
+  }
 }
 
 test "many rounded points in a plane or on a line keep their label, near zero or far from it" {

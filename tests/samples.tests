@@ -31,6 +31,14 @@ pub fn placed(original: [Point], placement: Placement) -> List<Point> {
   points.map(point => (point + shift) * ten(placement.scale))
 }
 
+// A second point beside one at zero, where floats can be far closer than the cloud's rounding.
+pub data Twin { toward: GridPoint, gap: Int where -323 <= it <= -20 }
+
+// Where to try the twin: at its own gap, and at those whose squares have almost no digits left.
+pub fn Twin.positions(self) -> List<Point> {
+  [@gap, -162, -160, -158, -156].map(gap => on_grid([@toward])[0].abs() * ten(gap))
+}
+
 fn ten(exponent: Int) -> F64 { (10.0).pow(F64(exponent)) }
 
 // Turns the points about zero, by a rotation that the seed picks.

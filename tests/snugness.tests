@@ -4,7 +4,7 @@
 import random
 import snug
 import vectors { vec3 }
-import ./samples { Point, brick, direction, tilted }
+import ./samples { GridPoint, Point, Twin, brick, direction, on_grid, tilted }
 
 fn width(points: [Point], axis: Point) -> F64 {
   var low = F64.infinity(), high = -F64.infinity()
@@ -36,6 +36,16 @@ test "flat points get the smallest rectangle" {
   [length, breadth, _] = snug.fit_box(tilted(points, seed), p => p).shape.dimensions()
   expect (length * breadth / least_area(points) - 1.0).abs() < 1e-9
   expect snug.fit_box(points, p => p).shape.volume() == 0.0
+}
+
+test "they get it however short an edge of their outline is" (others: [GridPoint; 5], twin: Twin) {
+  flatten = vec3(1.0, 1.0, 0.0)
+  points = [Point.zero(), vec3(1.0, 2.0, 0.0)] + on_grid(others).map(p => p.abs().times(flatten))
+  for beside in twin.positions() {
+    box = snug.fit_box(points + [beside.times(flatten)], p => p).shape
+    [length, breadth, _] = box.dimensions()
+    expect (length * breadth - least_area(points)).abs() < 1e-9
+  }
 }
 
 test "straight points get a box as long as they are" {
