@@ -10,7 +10,9 @@ pub fn best_direction(take points: List<Point>) -> Point {
   corners = convex_hull(points)
   var best = vec2(1.0, 0.0), least_area = F64.infinity()
   for i, corner in corners {
-    direction = (corners[(i + 1) % corners.size] - corner).normalize() else continue
+    // Scaling comes first, since the square of a very short edge's length would lose its digits.
+    edge = corners[(i + 1) % corners.size] - corner
+    direction = (edge / edge.max_abs_component()).normalize() else continue
     area = width(corners, direction) * width(corners, direction.perpendicular())
     if area < least_area { (best, least_area) = (direction, area) }
   }
