@@ -2,7 +2,9 @@
 
 import snug { Cuboid }
 import vectors { vec3 }
-import ./samples { GridPoint, Placement, Point, brick, on_grid, placed, rounding_of, tilted }
+import ./samples {
+  GridPoint, Placement, Point, brick, on_grid, placed, polygon, rounding_of, tilted,
+}
 
 // The point that's this many half sizes from the center, along each of the box's axes.
 fn from_center(box: Cuboid, halves: [F64; 3]) -> Point {
@@ -51,6 +53,15 @@ test "a box's center, size, corners and faces all describe one box that holds th
 
     [a, b, c] = box.size()
     expect box.dimensions().reversed() == [a, b, c].sorted() and box.volume() == a * b * c
+  }
+}
+
+test "a disc's box holds every point, once it's rebuilt and grown by the rounding" {
+  points = polygon(each(128, 360, 640, 1408))
+  box = snug.fit_box(points, p => p).shape
+  rounding = rounding_of(points)
+  for face in box.faces() {
+    for point in points { expect face.normal.dot(point - face.center) <= rounding }
   }
 }
 

@@ -1,5 +1,6 @@
 // Points for the tests. None of this uses the package's own geometry.
 
+import math { pi }
 import random { Rng }
 import vectors { Vec3, vec3 }
 
@@ -56,6 +57,14 @@ pub fn direction(edit rng: Rng) -> Point {
 
 pub fn brick(length: F64, width: F64, height: F64) -> List<Point> {
   List.filled_by(8, i => vec3(F64(i % 2) * length, F64(i / 2 % 2) * width, F64(i / 4) * height))
+}
+
+// The corners of a regular polygon of radius 1, about zero in the plane z = 0.
+pub fn polygon(sides: Size) -> List<Point> {
+  List.filled_by(sides, i => {
+    angle = 2.0 * pi * F64(i) / F64(sides)
+    vec3(angle.cos(), angle.sin(), 0.0)
+  })
 }
 
 // Points on a capsule along z, from 0 to `length`: its two tips, and rings of six.
