@@ -1,7 +1,7 @@
 import snug { Cuboid }
 import vectors { vec3 }
 import ./samples {
-  GridPoint, Placement, Point, brick, on_grid, placed, ranges, rounding_of, tilted,
+  GridPoint, Placement, Point, brick, on_grid, placed, polygon, ranges, rounding_of, tilted,
 }
 
 test "a tilted brick gets its own dimensions" {
@@ -48,11 +48,27 @@ test "a box holds its points, rests on them, and is no larger than upright" (
   expect fit.shape.volume() <= upright.x * upright.y * upright.z
 }
 
+type Sides = Int where 3 <= it <= 200
+
+// Many tilts tie around a round thing, so the search runs long and keeps whatever rounding favors.
+test "a disc's or a drum's box is as true as any, however long the search goes on" (
+  sides: Sides,
+  height: u8,
+  tilt: u8?,
+) {
+  var points = polygon(sides).flat_map(p => [p, p + vec3(0.0, 0.0, F64(height) / 100.0)])
+  if tilt is some(seed) { points = tilted(points, seed) }
+  expect_true_box(snug.fit_box(points, p => p).shape, points, rounding_of(points))
+}
+
 // Checks the box as a caller would rebuild it, from its center, axes and size.
 fn expect_true_box(box: Cuboid, points: [Point], rounding: F64) {
+  // An axis's error counts twice, in measuring and in rebuilding. So this uses half of the 32
+  // epsilons that the rounding allows for each unit of length.
+  slack = 8.0 * F64.epsilon()
   [u, v, w] = box.axes()
-  expect (u.length() - 1.0).abs() < 1e-14 and (v.length() - 1.0).abs() < 1e-14
-  expect u.dot(v).abs() < 1e-14 and (u.cross(v) - w).length() < 1e-14
+  for axis in box.axes() { expect (axis.length() - 1.0).abs() < slack }
+  expect u.dot(v).abs() < slack and (u.cross(v) - w).length() < slack
 
   for i, axis in box.axes() {
     expect points.all(p => axis.dot(p - box.center()).abs() <= box.size()[i] / 2.0 + rounding)
