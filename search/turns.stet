@@ -43,9 +43,13 @@ fn spin(axes: Frame, axis: Axis, points: [Vector], rounding: F64) -> Frame {
 
   (u, v) = (axes[(axis + 1) % 3], axes[(axis + 2) % 3])
   direction = outline.best_direction(points.map(point => vec2(u.dot(point), v.dot(point))))
+
+  // The two axes are squared afresh. One that's rounded short makes the box seem smaller, so the
+  // search would keep it, and such errors would add up from spin to spin.
+  [_, second, third] = frame.along(axes[axis], u * direction.x + v * direction.y)
   var spun = axes
-  spun[(axis + 1) % 3] = u * direction.x + v * direction.y
-  spun[(axis + 2) % 3] = v * direction.x - u * direction.y
+  spun[(axis + 1) % 3] = second
+  spun[(axis + 2) % 3] = third
   spun
 }
 
