@@ -54,10 +54,23 @@ test "straight points get a box as long as they are" {
   expect (length - 10.0).abs() < 1e-13 and breadth < 1e-13
 }
 
+// Every other corner of the unit cube.
+const tetrahedron = [
+  vec3(0.0, 0.0, 0.0),
+  vec3(1.0, 1.0, 0.0),
+  vec3(1.0, 0.0, 1.0),
+  vec3(0.0, 1.0, 1.0),
+]
+
 // This box lies along none of the points' faces or edges, and their spread is the same every way.
 test "a regular tetrahedron gets the cube that it was cut from" {
-  corners = [vec3(0.0, 0.0, 0.0), vec3(1.0, 1.0, 0.0), vec3(1.0, 0.0, 1.0), vec3(0.0, 1.0, 1.0)]
-  expect snug.fit_box(tilted(corners, each(0..20)), p => p).shape.volume() < 1.0 + 1e-9
+  expect snug.fit_box(tilted(tetrahedron, each(0..20)), p => p).shape.volume() < 1.0 + 1e-9
+}
+
+test "it gets no larger a box once its tip is cut off" {
+  (base, cut) = (tetrahedron[1..], each(0.1, 0.3, 0.4))
+  stump = base.flat_map(corner => [corner, corner * cut])
+  expect snug.fit_box(tilted(stump, each(0..20)), p => p).shape.volume() < 1.0 + 1e-9
 }
 
 // The crowd would mislead a fit that only went by the spread.
