@@ -73,6 +73,24 @@ test "it gets no larger a box once its tip is cut off" {
   expect snug.fit_box(tilted(stump, each(0..20)), p => p).shape.volume() < 1.0 + 1e-9
 }
 
+// How far along its edges a corner is cut off, in percent.
+type Cut = Int where 0 <= it <= 45
+
+// The cube rests on what's left of the six edges, and on none of the faces.
+test "however its corners are cut and however it lies, its box is no larger than that cube" (
+  cuts: [Cut; 4],
+  tilt: u8,
+) {
+  var points = List<Point>()
+  for i, corner in tetrahedron {
+    for other in tetrahedron {
+      if other != corner { points.push(corner.mix(other, F64(cuts[i]) / 100.0)) }
+    }
+  }
+
+  expect snug.fit_box(tilted(points, tilt), p => p).shape.volume() < 1.0 + 1e-9
+}
+
 // The crowd would mislead a fit that only went by the spread.
 test "a brick is found around a crowd of points along its diagonal" {
   var rng = random.new(7)
