@@ -3,9 +3,9 @@
 
 import ../shapes/frame { Frame, Vector }
 
-// Returns a frame for each edge of seven triangles: a large one, and those that join it to the
-// farthest point on either side. For flat or straight points, the first frame lies in their plane
-// or along their line.
+// A large triangle and the farthest point on either side of it make two tetrahedra. This returns a
+// frame for each edge of their seven faces, and for each of their six pairs of opposite edges. For
+// flat or straight points, the first frame lies in their plane or along their line.
 pub fn frames(points: [Vector]) -> List<Frame> {
   require not points.is_empty()
 
@@ -14,14 +14,26 @@ pub fn frames(points: [Vector]) -> List<Frame> {
   c = farthest(points, point => side.dot(point - a).powi(2) + up.dot(point - a).powi(2))
   normal = frame.along(b - a, c - a)[2]
 
-  var triangles: List<[Vector; 3]> = [[a, b, c]]
+  var found = on_face(a, b, c)
   for apex in [farthest(points, p => normal.dot(p)), farthest(points, p => -normal.dot(p))] {
-    triangles.extend([[a, b, apex], [b, c, apex], [c, a, apex]])
+    for (p, q, r) in [(a, b, c), (b, c, a), (c, a, b)] {
+      found.extend(on_face(p, q, apex))
+      found.push(between_edges(q - p, apex - r))
+    }
   }
 
-  triangles.flat_map(([p, q, r]) => {
-    [frame.along(q - p, r - p), frame.along(r - q, p - q), frame.along(p - r, q - r)]
-  })
+  found
+}
+
+// Returns a frame along each edge of the triangle, in its plane.
+fn on_face(a: Vector, b: Vector, c: Vector) -> List<Frame> {
+  [frame.along(b - a, c - a), frame.along(c - b, a - b), frame.along(a - c, b - c)]
+}
+
+// A box with opposite faces on these edges can be half the size of any that lies on a triangle. The
+// axis across both comes first, so that the first spin keeps the box on them.
+fn between_edges(edge: Vector, opposite: Vector) -> Frame {
+  frame.along(edge.cross(opposite), edge)
 }
 
 // Returns two points that are at least half as far apart as any two.
