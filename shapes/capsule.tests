@@ -16,3 +16,9 @@ test "a capsule whose ends meet is a ball" {
   ball = around([vec3(0.0, 3.0, 4.0)], Vector.zero(), Vector.zero())
   expect ball.radius == 5.0 and ball.axis() is none and ball.full_length() == 10.0
 }
+
+test "a capsule's axis is a unit vector, however near its ends are" {
+  end = vec3(3.0, 0.0, 4.0) * each(1.0, 1e-160, 1e-300)
+  axis = around([end], Vector.zero(), end).axis() else panic("the ends differ")
+  expect (axis - vec3(0.6, 0.0, 0.8)).length() < 1e-15
+}

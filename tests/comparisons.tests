@@ -31,6 +31,10 @@ test "a comparison has the fits that each call gives, and none is smaller than t
   expect comparison.tilted_box == snug.fit_box(points, p => p)
   expect comparison.capsule == snug.fit_capsule(points, p => p)
 
+  expect comparison.volume(:upright_box) == comparison.upright_box.shape.volume()
+  expect comparison.volume(:tilted_box) == comparison.tilted_box.shape.volume()
+  expect comparison.volume(:capsule) == comparison.capsule.shape.volume()
+
   if comparison.tilted_box.layout is :solid {
     least = comparison.volume(comparison.tightest)
     for wrapper in Wrapper.all { expect least <= comparison.volume(wrapper) }
