@@ -8,6 +8,19 @@
   the caller gives.
 - **What wastes least around flat or straight points?** Several wrappers may have no volume. The box
   wins, and it's chosen by its area or its length.
+- **How near the smallest must a box be?** The spec names a search, and no bound. Some boxes are 10%
+  larger than they could be. More starts or an exact method would take longer.
+- **Should a tolerance go by the thinnest slab that holds the points?** It goes by the fitted box,
+  which can be thicker. (4, 4, 1), (4, 3, 0), (0, 0, 1) and (6, 3, 1) are 1 thick in z, but their box
+  is 1.3 thick, so they're solid at a tolerance of 1.1. The slab would need a search of its own.
+- **Should a search that goes wrong be reported?** Only a bug here can cause that. The call then
+  returns the upright box or a ball with no warning, so that it never panics. It could fail instead.
+- **Should `contains` allow for the rounding?** It doesn't, so about half of all tilted flat boxes
+  don't contain their own center.
+- **Should `fit_upright_box` return a label and the rounding too?** It doesn't, since the label takes
+  a search. `compare` has both.
+- **Should each axis have its own rounding?** There's one for all three, so a unit cube at x = 1e15
+  is labeled a single point.
 
 ## Rules that must always hold
 1. Every one of my points is inside the box or the capsule that I get.
@@ -31,4 +44,5 @@
 - A box's axes are right-handed, and ordered to be as near to x, y and z as they can.
 - The tolerance doesn't affect which wrapper is the tightest. A negative or NaN one is a caller's
   bug, and panics.
+- A point that isn't finite is in no shape, and its `clearance` may be NaN.
 - A refusal names the first point at fault. One that has both faults is called not finite.

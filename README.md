@@ -47,8 +47,12 @@ demo/main.stet is a longer example.
   first, `corners()`, and `faces()`, each with the index of a `point` that touches it.
 - A **Capsule** has `start`, `end`, `radius`, `center()`, `axis()`, `segment_length()` and
   `full_length()`.
-- Both have `volume()`, `contains(point)` and `clearance(point)`. `contains` is exact. If you rebuild a
-  shape elsewhere from its numbers, grow it by `rounding` on every side.
+- Both have `volume()`, `contains(point)` and `clearance(point)`, which is how deep inside a point
+  is. It's negative outside, and beyond a box's edge or corner it understates how far.
+- `contains` accepts all of your points, but has no margin. Any other point on the surface may go
+  either way, even a box's own corner or a flat box's center. For those, test
+  `clearance(point) >= -rounding`. If you rebuild a shape elsewhere from its numbers, grow it by
+  `rounding` on every side.
 
 The first three calls take an optional `tolerance`, for points that were measured or came from F32s.
 Points whose fitted box is no thicker than that count as flat or straight, and a point that near the
@@ -60,10 +64,11 @@ begin to overflow.
 ## How snug, and how fast
 Boxes start from the coordinate axes, the directions of greatest spread and frames made from extreme
 points, and are refined by turning. A capsule is refined by moving its ends. That's a search, so
-**a smaller wrapper may exist.** On 720 random clouds, the box matched the best of 400 more random
-starts 98% of the time, and was 5% larger at worst.
+**a smaller wrapper may exist.** On 16,000 small clouds and simple solids, the box was within 0.1% of
+the best of 60 random starts 99% of the time, and the worst was 10% larger. The worst of 8,500
+capsules was 1% larger. Those are measurements, and not limits.
 
-A fit takes a few milliseconds for a small cloud, and up to some 50 ms for a thousand points on a
+A fit takes a few milliseconds for a small cloud, and some 50 ms for a thousand points on a
 ball. Comparing all the wrappers for a million points takes about a second and 110 MB.
 
 ## What's proved
@@ -78,19 +83,21 @@ that compare calls are in proofs/.
 | No larger than upright | The fitted box is the upright box itself, or has less volume, once the upright box's sides count as at least `rounding` long. | How much a tilt has to save. |
 | Repeats | Repeats after the last point change no bit of any call's answer. Repeats anywhere, and any order, leave a box's six planes, its label and its rounding. | That those leave the capsule, the winner and the touching positions too. |
 | Labels | Every fit's label is how many sides of the fitted box are longer than the rounding and the tolerance. | That the search finds the plane or the line that the points are in, against exact arithmetic. |
-| Touching | Each fit lists, in rising order, exactly the points whose `clearance` from its own shape is within the margin in NOTES.md, without repeats. | That `clearance` is the distance to the surface, and that a capsule's list is never empty. |
+| Touching | Each fit lists, in rising order, exactly the points whose `clearance` from its own shape is within the margin in NOTES.md, without repeats. | That `clearance` is an inside point's distance to the surface, and that a capsule's list is never empty. |
 | Rounding | It's the formula in NOTES.md. | That it's enough to cover the arithmetic. |
 | Tightest | The capsule wins exactly when it has less volume than the fitted box, and every side of that box is longer than `rounding`. Otherwise the fitted box does. If the upright box's sides are that long too, no wrapper has less volume than the winner. | The formulas for volume. |
 | Refusals | Points are refused for the reasons above and no others. A refusal names the first point at fault, and the right fault. | Its message. |
 | No crashes | Every call ends, and nothing in the package panics, short of running out of memory. | A million points, in test/large.stet. |
 
-That the shapes are snug is only tested: bricks, capsules and a tetrahedron get their known answers,
-flat points get the smallest rectangle, and random tilts and moves find nothing smaller.
+That the shapes are snug is only tested, and the proofs would allow a box that never tilts. In the
+tests, bricks, capsules and whole or cut tetrahedra get their known answers, flat points get the
+smallest rectangle, and random tilts and moves find nothing smaller.
 
 **Checked on every call.** The searches aren't proved to give sensible answers, so the proofs rest on
-two checks. If a box's axes weren't square, you'd get the upright box. If a capsule's ends were beyond
-1e104, you'd get a ball about the upright box's lowest corner. No input is known to fail either check,
-and tests look for one. A negative or NaN `tolerance` panics in the caller.
+two checks. If a box's axes weren't square, you'd get the upright box and its label. If a capsule's
+ends were beyond 1e104, you'd get a ball about the upright box's lowest corner. Neither comes with a
+warning. No input is known to fail either check, and tests look for one. A negative or NaN
+`tolerance` panics in the caller.
 
 The prover checks the generic calls with the points that this project passes them: Ints, vectors and
 the demo's records. The laws in proofs/ are for vectors. A call only uses a point to ask for its
