@@ -2,7 +2,7 @@
 Fits a tilted box or a capsule around points in three dimensions, and says which wastes the least
 room. It's for collision shapes, parcel sizes and the like.
 
-Add it to your project with `stet add PATH/TO/THIS/FOLDER boxes/snug`, which takes most of a minute
+Add it to your project with `stet add PATH/TO/THIS/FOLDER boxes/snug`, which takes a few minutes
 to prove that the package can't panic. Your points can be of any type, with a function that gives
 their coordinates:
 
