@@ -1,41 +1,35 @@
 # Notes
 
 ## Open questions
-- **Does a repeat of a touching point touch too?** The spec wants the points that touch, and also
-  says that repeats change nothing. Of the points at one position, only the first is named.
-- **How thin is flat?** Tilted points are almost never exactly in one plane once they're rounded.
-  They count as flat, straight or a single point to within that rounding, or within a tolerance that
-  the caller gives.
-- **What wastes least around flat or straight points?** Several wrappers may have no volume. The box
-  wins, and it's chosen by its area or its length.
-- **How near the smallest must a box be?** The spec names a search, and no bound. Some boxes are 10%
-  larger than they could be. More starts or an exact method would take longer.
-- **Should a tolerance go by the thinnest slab that holds the points?** It goes by the fitted box,
-  which can be thicker. (4, 4, 1), (4, 3, 0), (0, 0, 1) and (6, 3, 1) are 1 thick in z, but their box
-  is 1.3 thick, so they're solid at a tolerance of 1.1. The slab would need a search of its own.
-- **Should a search that goes wrong be reported?** Only a bug here can cause that. The call then
-  returns the upright box or a ball with no warning, so that it never panics. It could fail instead.
-- **Should `contains` allow for the rounding?** It doesn't, so about half of all tilted flat boxes
-  don't contain their own center.
-- **Should `fit_upright_box` return a label and the rounding too?** It doesn't, since the label takes
-  a search. `compare` has both.
-- **Should each axis have its own rounding?** There's one for all three, so a unit cube at x = 1e15
-  is labeled a single point.
+None.
 
 ## Rules that must always hold
 1. Every one of my points is inside the box or the capsule that I get.
-2. A fitted box never takes more room than the upright one, apart from rounding.
+2. A fitted box never takes more room than the upright one, apart from rounding. Only a standing box
+   on a sloping floor may.
 3. Repeating points changes nothing.
 4. Flat, straight and single-point inputs are labeled as such, and solid ones aren't.
 5. Each face of a box names one of my points, and that point touches it.
 6. The wrapper that's reported as the tightest is the one that takes the least room.
 7. Points that can't be measured are refused, and never give a wrong answer or a crash.
+8. Every position in my scan is in exactly one place: the floor, the strays or one thing. Points
+   share a thing only through links, and linked points are never parted.
+9. Every point of a thing is inside each of that thing's wrappers.
+10. Reordering a scan's points moves no position to another group.
 
 ## Other rules
-- Of points at the same position, the first is the one that's named. 0 and -0 are the same position.
+- Of points at the same position, only the first is named, even as touching. 0 and -0 are the same
+  position.
 - `rounding` is 8 epsilons of the largest coordinate plus 32 of the upright box's diagonal, and at
   least 1e-100. So a cloud that's smaller than that is labeled a single point.
+- One rounding serves all three axes, so a unit cube at x = 1e15 is labeled a single point.
 - The layout is how many sides of the fitted box are longer than the rounding and the tolerance.
+- A tolerance goes by the fitted box, even where a thinner slab would hold the points.
+- Around flat or straight points the box is the tightest, and it's chosen by its area or its length.
+- A fitted box is the best that the search finds, with no bound on how near the smallest it is.
+- A search that goes wrong gives the upright box or a ball, with no warning.
+- `contains` doesn't allow for the rounding.
+- `fit_upright_box` returns no label and no rounding.
 - A point touches a shape if it's within the rounding, the tolerance, or a millionth of the shape's
   thickness, which is a box's shortest side or a capsule's diameter. Every point of a flat cloud
   touches its fitted box.
@@ -46,3 +40,10 @@
   bug, and panics.
 - A point that isn't finite is in no shape, and its `clearance` may be NaN.
 - A refusal names the first point at fault. One that has both faults is called not finite.
+- The tolerance widens neither a scan's gap nor its floor's margin.
+- A floor's margin may be 0, and any gap that's finite and above zero will do, however large or small.
+- Where up is along x, y or z, a standing box turns by the same rule as a fitted box tilts.
+- A standing box's axes are ordered like any box's, so the one along up may be any of the three, and
+  may point down.
+- Where footprints of different shapes tie for the smallest, as a triangle's can, the positions alone
+  decide which is given.
