@@ -6,6 +6,8 @@ must not panic
 must terminate
 
 import vectors { Vec3 }
+import ./grouping/gap { Gap }
+import ./grouping/groups
 import ./search/boxes
 import ./search/capsules
 import ./search/cloud { Cloud, is_rounding_of, rounding_ignores_repeats }
@@ -15,7 +17,7 @@ import ./shapes/cuboid
 import ./shapes/frame
 import ./shapes/zeros { have_same_positions }
 
-part proofs/agreement, proofs/repeats
+part scans, proofs/agreement, proofs/repeats
 
 pub type Capsule = capsule.Capsule
 pub type Cuboid = cuboid.Cuboid

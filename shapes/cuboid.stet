@@ -78,6 +78,16 @@ fn slab_around(points: [Vector], origin: Vector, axis: Vector) -> Slab {
 
 fn height(point: Vector, origin: Vector, axis: Vector) -> F64 { axis.dot(point - origin) }
 
+// Returns the same box, with each face naming `indexes[i]` where it named point i.
+pub fn renumbered(box: Cuboid, indexes: [Int]) -> Cuboid {
+  slabs = per_axis(i => {
+    slab = box.slabs[i]
+    Slab { ..slab, lowest: indexes[slab.lowest], highest: indexes[slab.highest] }
+  })
+
+  Cuboid { origin: box.origin, slabs }
+}
+
 // Whether the point is inside the box or on its surface.
 pub fn Cuboid.contains(self, point: Vector) -> Bool {
   @slabs.all(slab => slab.low <= height(point, @origin, slab.axis) <= slab.high)

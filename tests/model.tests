@@ -9,8 +9,8 @@ pub fn slow_groups(points: [Point], members: [Int], gap: F64) -> List<List<Int>>
     var group: List<Int> = [left.remove(0)], done = 0
     while done < group.size {
       from = points[group[done]]
-      group.extend(left.filter(index => (points[index] - from).length() <= gap))
-      left.retain(index => (points[index] - from).length() > gap)
+      group.extend(left.filter(index => are_linked(points[index], from, gap)))
+      left.retain(index => not are_linked(points[index], from, gap))
       done += 1
     }
 
@@ -20,3 +20,7 @@ pub fn slow_groups(points: [Point], members: [Int], gap: F64) -> List<List<Int>>
 
   groups
 }
+
+// A distance that misses the gap by rounding may go either way. Comparing squares sends it the same
+// way as the package does, so that tests can ask for the very same groups.
+fn are_linked(a: Point, b: Point, gap: F64) -> Bool { (a - b).length_squared() <= gap * gap }

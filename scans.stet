@@ -1,0 +1,79 @@
+// Sorts a raw scan into things and strays, and measures each thing.
+
+part of snug
+
+// The setting that a scan was refused for. It's apart from `Problem`, which the other calls' users
+// may match case by case.
+pub type BadSetting = gap | fewest
+
+BadSetting is Shown {
+  fn text(self) -> Text {
+    match self {
+      :gap => "the gap must be finite and above zero"
+      :fewest => "the fewest positions that make a thing must be at least 1"
+    }
+  }
+}
+
+// Every index in here is into the whole scan. Lists of them rise, and leave out repeats.
+pub data Scan {
+  // Those with more positions come first, and a tie goes to the one with the earlier first point.
+  things: List<Thing>,
+  strays: List<Int>,
+}
+
+pub data Thing {
+  indexes: List<Int>,
+  // What `compare` gives for this thing's points alone.
+  comparison: Comparison,
+}
+
+// Finds and measures the things in a scan. Points are linked if they're no farther apart than the
+// gap. A group that links join is a thing if it has at least `fewest` positions, and the points of
+// smaller groups are strays.
+pub fn measure_scan<T>(
+  points: [T],
+  position: pure fn(T) -> Vec3<F64>,
+  gap: F64,
+  fewest: Int,
+  tolerance: Tolerance = 0.0,
+) -> Scan fails Problem | BadSetting {
+  positions = positions_of(points, position)
+  check(positions)
+  if setting_at_fault(gap, fewest) is some(setting) { fail setting }
+  scan_of(positions, Gap(gap), fewest, tolerance)
+}
+
+fn setting_at_fault(gap: F64, fewest: Int) -> BadSetting? {
+  if not (gap.is_finite() and gap > 0.0) { return :gap }
+  if fewest < 1 { return :fewest }
+  none
+}
+
+fn scan_of(positions: [Vec3<F64>], gap: Gap, fewest: Int, tolerance: Tolerance) -> Scan {
+  firsts = Distinct(positions).first_indexes.sorted()
+  found = groups.of(positions, firsts, gap)
+  large = found.filter(group => group.size >= fewest)
+  Scan {
+    things: large.map(group => thing_of(positions, group, tolerance)),
+    strays: found.filter(group => group.size < fewest).flatten().sorted(),
+  }
+}
+
+// The thing is surveyed by itself, so that nothing else in the scan affects its rounding.
+fn thing_of(positions: [Vec3<F64>], indexes: [Int], tolerance: Tolerance) -> Thing {
+  fits = Survey(indexes.map(index => positions[index]), tolerance).comparison()
+  comparison = Comparison {
+    upright_box: renumbered_box(fits.upright_box, indexes),
+    tilted_box: renumbered_box(fits.tilted_box, indexes),
+    capsule: Fit { ..fits.capsule, touching: fits.capsule.touching.map(i => indexes[i]) },
+    tightest: fits.tightest,
+  }
+
+  Thing { indexes, comparison }
+}
+
+fn renumbered_box(fit: Fit<Cuboid>, indexes: [Int]) -> Fit<Cuboid> {
+  shape = cuboid.renumbered(fit.shape, indexes)
+  Fit { ..fit, shape, touching: fit.touching.map(i => indexes[i]) }
+}
