@@ -1,16 +1,19 @@
-// Sorts a raw scan into things and strays, and measures each thing.
+// Sorts a raw scan into floor, strays and things, and measures each thing.
 
 part of snug
 
 // The setting that a scan was refused for. It's apart from `Problem`, which the other calls' users
 // may match case by case.
-pub type BadSetting = gap | fewest
+pub type BadSetting = gap | fewest | floor_spot | floor_up | floor_margin
 
 BadSetting is Shown {
   fn text(self) -> Text {
     match self {
       :gap => "the gap must be finite and above zero"
       :fewest => "the fewest positions that make a thing must be at least 1"
+      :floor_spot => "the floor's spot must have finite coordinates that aren't beyond 1e100"
+      :floor_up => "the floor's up direction must be finite and not zero"
+      :floor_margin => "the floor's margin must be finite and not negative"
     }
   }
 }
@@ -20,6 +23,7 @@ pub data Scan {
   // Those with more positions come first, and a tie goes to the one with the earlier first point.
   things: List<Thing>,
   strays: List<Int>,
+  floor_points: List<Int>,
 }
 
 pub data Thing {
@@ -30,33 +34,50 @@ pub data Thing {
 
 // Finds and measures the things in a scan. Points are linked if they're no farther apart than the
 // gap. A group that links join is a thing if it has at least `fewest` positions, and the points of
-// smaller groups are strays.
+// smaller groups are strays. Points on or below the floor are set aside first, and link nothing.
 pub fn measure_scan<T>(
   points: [T],
   position: pure fn(T) -> Vec3<F64>,
   gap: F64,
   fewest: Int,
+  floor: Floor? = none,
   tolerance: Tolerance = 0.0,
 ) -> Scan fails Problem | BadSetting {
   positions = positions_of(points, position)
   check(positions)
-  if setting_at_fault(gap, fewest) is some(setting) { fail setting }
-  scan_of(positions, Gap(gap), fewest, tolerance)
+  if setting_at_fault(gap, fewest, floor) is some(setting) { fail setting }
+  scan_of(positions, Gap(gap), fewest, floor, tolerance)
 }
 
-fn setting_at_fault(gap: F64, fewest: Int) -> BadSetting? {
+fn setting_at_fault(gap: F64, fewest: Int, floor: Floor?) -> BadSetting? {
   if not (gap.is_finite() and gap > 0.0) { return :gap }
   if fewest < 1 { return :fewest }
+  Floor { spot, up, margin } = try floor
+  if not is_within(spot, max_coordinate) { return :floor_spot }
+  if frame.unit(up) is none { return :floor_up }
+  if not (margin.is_finite() and margin >= 0.0) { return :floor_margin }
   none
 }
 
-fn scan_of(positions: [Vec3<F64>], gap: Gap, fewest: Int, tolerance: Tolerance) -> Scan {
+fn is_floor_point(point: Vec3<F64>, floor: Floor?) -> Bool {
+  floor is some(plane) and floors.height(plane, point) <= plane.margin
+}
+
+fn scan_of(
+  positions: [Vec3<F64>],
+  gap: Gap,
+  fewest: Int,
+  floor: Floor?,
+  tolerance: Tolerance,
+) -> Scan {
   firsts = Distinct(positions).first_indexes.sorted()
-  found = groups.of(positions, firsts, gap)
+  raised = firsts.filter(index => not is_floor_point(positions[index], floor))
+  found = groups.of(positions, raised, gap)
   large = found.filter(group => group.size >= fewest)
   Scan {
     things: large.map(group => thing_of(positions, group, tolerance)),
     strays: found.filter(group => group.size < fewest).flatten().sorted(),
+    floor_points: firsts.filter(index => is_floor_point(positions[index], floor)),
   }
 }
 

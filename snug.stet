@@ -14,7 +14,9 @@ import ./search/cloud { Cloud, is_rounding_of, rounding_ignores_repeats }
 import ./search/distinct { Distinct, is_first }
 import ./shapes/capsule
 import ./shapes/cuboid
+import ./shapes/floor as floors
 import ./shapes/frame
+import ./shapes/ranges { is_within }
 import ./shapes/zeros { have_same_positions }
 
 part scans, proofs/agreement, proofs/repeats
@@ -22,6 +24,7 @@ part scans, proofs/agreement, proofs/repeats
 pub type Capsule = capsule.Capsule
 pub type Cuboid = cuboid.Cuboid
 pub type Face = cuboid.Face
+pub type Floor = floors.Floor
 
 // Much beyond this, a volume wouldn't fit in an F64.
 pub const max_coordinate = 1e100

@@ -1,7 +1,7 @@
 // Holds generated scans to the rules, applied one point at a time.
 
 import random
-import snug { Cuboid, Fit, Scan }
+import snug { Cuboid, Fit, Floor, Scan }
 import ./model { slow_groups }
 import ./samples { GridPoint, Point, on_grid, tilted }
 
@@ -13,6 +13,10 @@ data Request {
   gap: Int where 1 <= it <= 12,
   fewest: Int where 1 <= it <= 4,
   tolerance: Int where 0 <= it <= 3,
+  // There's no floor if up is zero.
+  up: GridPoint,
+  spot: GridPoint,
+  margin: Int where 0 <= it <= 2,
 }
 
 fn halves(count: Int) -> F64 { F64(count) / 2.0 }
@@ -22,16 +26,29 @@ fn Request.points(self) -> List<Point> {
   if @tilt is some(seed) { tilted(points, seed) } else { points }
 }
 
+fn Request.floor(self) -> Floor? {
+  (spot, up) = (on_grid([@spot])[0], on_grid([@up])[0])
+  if up == Point.zero() { none } else { Floor { spot: spot - up, up, margin: halves(@margin) } }
+}
+
 fn Request.scan(self, points: [Point]) -> Scan {
-  snug.measure_scan(points, p => p, halves(@gap), @fewest, halves(@tolerance))
+  snug.measure_scan(points, p => p, halves(@gap), @fewest, @floor(), halves(@tolerance))
 }
 
 test "each position is where the rules put it" (request: Request) {
   points = request.points()
   firsts = List.filled_by(points.size, i => i).filter(i => not points[..i].has(points[i]))
-  groups = slow_groups(points, firsts, halves(request.gap))
-
   scan = request.scan(points)
+  expect scan.floor_points == firsts.filter(i => {
+    floor = request.floor() else return false
+    excess = floor.up.dot(points[i] - floor.spot) / floor.up.length() - floor.margin
+
+    // A height that's at the margin, but for rounding, may go either way.
+    if excess.abs() < 1e-14 { scan.floor_points.has(i) } else { excess < 0.0 }
+  })
+
+  raised = firsts.filter(i => not scan.floor_points.has(i))
+  groups = slow_groups(points, raised, halves(request.gap))
   expect scan.things.map(thing => thing.indexes) == groups.filter(g => g.size >= request.fewest)
   expect scan.strays == firsts.filter(i => groups.any(g => g.has(i) and g.size < request.fewest))
 }
@@ -83,6 +100,7 @@ test "reordering moves no position to another group" (request: Request, seed: u8
 
   (before, after) = (request.scan(points), request.scan(shuffled))
   expect positions_at(after.strays, shuffled) == positions_at(before.strays, points)
+  expect positions_at(after.floor_points, shuffled) == positions_at(before.floor_points, points)
   expect after.things.size == before.things.size
   things = before.things.map(thing => positions_at(thing.indexes, points))
   expect after.things.all(thing => things.has(positions_at(thing.indexes, shuffled)))

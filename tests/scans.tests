@@ -11,6 +11,7 @@ const row = on_x([10.0, 0.0, 1.0, 50.0, 2.0, 11.0])
 test "a row of points is split at its gaps, with the larger thing first" {
   scan = snug.measure_scan(row, p => p, gap: 1.0, fewest: 2)
   expect groups_of(scan) == [[1, 2, 4], [0, 5]] and scan.strays == [3]
+  expect scan.floor_points.is_empty()
 
   box = scan.things[0].comparison.tilted_box
   expect box.layout == :straight and box.shape.dimensions() == [2.0, 0.0, 0.0]

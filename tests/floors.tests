@@ -1,0 +1,80 @@
+import snug { BadSetting, Floor, Problem, Scan }
+import vectors { vec3 }
+import ./samples { Point }
+
+const level = Floor { spot: vec3(0.0, 0.0, 0.0), up: vec3(0.0, 0.0, 2.0), margin: 0.5 }
+
+// Two lids seen from above, and two points of the belt between them.
+const lids: List<Point> = [
+  vec3(12.0, 0.0, 2.0),
+  vec3(14.0, 0.0, 2.0),
+  vec3(14.0, 1.0, 2.0),
+  vec3(12.0, 1.0, 2.0),
+  vec3(8.0, 1.0, 0.5),
+  vec3(8.0, 2.0, -3.0),
+  vec3(0.0, 0.0, 3.0),
+  vec3(4.0, 3.0, 3.0),
+  vec3(2.5, 5.0, 3.0),
+  vec3(-1.5, 2.0, 3.0),
+]
+
+test "floor points link nothing" {
+  scan = snug.measure_scan(lids, p => p, gap: 6.0, fewest: 4, floor: level)
+  expect scan.floor_points == [4, 5] and scan.strays.is_empty()
+  expect scan.things.map(thing => thing.indexes) == [[0, 1, 2, 3], [6, 7, 8, 9]]
+
+  without = snug.measure_scan(lids, p => p, gap: 6.0, fewest: 4)
+  expect without.things.map(thing => thing.indexes) == [[0, 1, 2, 3, 4, 5, 6, 7, 8, 9]]
+}
+
+test "a scan may be all floor" {
+  scan = snug.measure_scan(lids, p => p, 6.0, 1, Floor { ..level, margin: 3.0 })
+  expect scan == Scan { things: [], strays: [], floor_points: [0, 1, 2, 3, 4, 5, 6, 7, 8, 9] }
+}
+
+test "up may have any length, and the spot may be anywhere on the floor" {
+  up = vec3(0.0, -0.0, each(F64.from_bits(1), 1e-170, 49.0, F64.max_value()))
+  floor = Floor { ..level, up, spot: vec3(each(0.0, 1e100), -7.0, 0.0) }
+  expect snug.measure_scan(lids, p => p, 6.0, 4, floor)
+    == snug.measure_scan(lids, p => p, 6.0, 4, level)
+}
+
+fn refusal(gap: F64, fewest: Int, floor: Floor) -> BadSetting? {
+  _ = snug.measure_scan(lids, p => p, gap, fewest, floor) catch BadSetting(setting) {
+    return setting
+  }
+
+  none
+}
+
+test "a refusal names the first setting at fault" {
+  broken = each(F64.nan(), F64.infinity(), -F64.infinity())
+  spot = vec3(0.0, each(-2e100, broken), 0.0)
+  up = each(vec3(0.0, 0.0, 0.0), vec3(broken, 0.0, 1.0))
+  margin = each(-1.0, broken)
+
+  expect refusal(6.0, 1, Floor { ..level, margin: -0.0 }) is none
+  expect refusal(0.0, 4, level) == :gap
+  expect refusal(6.0, 0, level) == :fewest
+  expect refusal(6.0, 4, Floor { ..level, spot }) == :floor_spot
+  expect refusal(6.0, 4, Floor { ..level, up }) == :floor_up
+  expect refusal(6.0, 4, Floor { ..level, margin }) == :floor_margin
+
+  expect refusal(0.0, 0, Floor { ..level, up, margin }) == :gap
+  expect refusal(6.0, 0, Floor { spot, up, margin }) == :fewest
+  expect refusal(6.0, 4, Floor { spot, up, margin }) == :floor_spot
+  expect refusal(6.0, 4, Floor { ..level, up, margin }) == :floor_up
+}
+
+test "a point is refused before any setting, even one that would have been floor" {
+  var points = copy lids
+  points[5].z = -F64.infinity()
+  floor = Floor { ..level, up: vec3(0.0, 0.0, 0.0), margin: -1.0 }
+  expect snug.measure_scan(points, p => p, 0.0, 0, floor) fails Problem.not_finite(5)
+  expect snug.measure_scan(points[..0], p => p, 0.0, 0, floor) fails Problem.no_points
+}
+
+test "a refusal's message names its setting" {
+  setting = each(BadSetting.all)
+  expect "{setting}".contains(" {setting.name.trim_prefix("floor_")} ")
+}
