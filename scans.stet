@@ -30,7 +30,14 @@ pub data Thing {
   indexes: List<Int>,
   // What `compare` gives for this thing's points alone.
   comparison: Comparison,
+  // The box with one axis along up that has the smallest footprint. It needn't reach the floor.
+  // This and the parcel size are none if the scan has no floor.
+  standing_box: Fit<Cuboid>?,
+  parcel_size: ParcelSize?,
 }
+
+// The standing box's footprint, longer side first, and the highest point's height above the floor.
+pub data ParcelSize { length: F64, width: F64, height: F64 }
 
 // Finds and measures the things in a scan. Points are linked if they're no farther apart than the
 // gap. A group that links join is a thing if it has at least `fewest` positions, and the points of
@@ -75,15 +82,16 @@ fn scan_of(
   found = groups.of(positions, raised, gap)
   large = found.filter(group => group.size >= fewest)
   Scan {
-    things: large.map(group => thing_of(positions, group, tolerance)),
+    things: large.map(group => thing_of(positions, group, floor, tolerance)),
     strays: found.filter(group => group.size < fewest).flatten().sorted(),
     floor_points: firsts.filter(index => is_floor_point(positions[index], floor)),
   }
 }
 
 // The thing is surveyed by itself, so that nothing else in the scan affects its rounding.
-fn thing_of(positions: [Vec3<F64>], indexes: [Int], tolerance: Tolerance) -> Thing {
-  fits = Survey(indexes.map(index => positions[index]), tolerance).comparison()
+fn thing_of(positions: [Vec3<F64>], indexes: [Int], floor: Floor?, tolerance: Tolerance) -> Thing {
+  survey = Survey(indexes.map(index => positions[index]), tolerance)
+  fits = survey.comparison()
   comparison = Comparison {
     upright_box: renumbered_box(fits.upright_box, indexes),
     tilted_box: renumbered_box(fits.tilted_box, indexes),
@@ -91,7 +99,30 @@ fn thing_of(positions: [Vec3<F64>], indexes: [Int], tolerance: Tolerance) -> Thi
     tightest: fits.tightest,
   }
 
-  Thing { indexes, comparison }
+  plane = floor else return Thing { indexes, comparison, standing_box: none, parcel_size: none }
+  box = survey.standing_box(plane)
+  Thing {
+    indexes,
+    comparison,
+    standing_box: renumbered_box(survey.box_fit(box), indexes),
+    parcel_size: parcel_size_of(box, survey.positions, plane),
+  }
+}
+
+fn Survey.standing_box(self, floor: Floor) -> Cuboid {
+  turned = cuboid.around(@positions, @cloud.origin, footprint.best_frame(@cloud, floor.up))
+  if not floors.is_square_to_axes(floor) { return turned }
+  if is_worth_tilting(turned, @upright_box, @cloud.rounding) { turned } else { @upright_box }
+}
+
+fn parcel_size_of(standing_box: Cuboid, positions: [Vec3<F64>], floor: Floor) -> ParcelSize {
+  [a, b, c] = standing_box.axes()
+  up = floors.unit_up(floor)
+  vertical = vec3(up.dot(a), up.dot(b), up.dot(c)).dominant_axis()
+  sides = standing_box.size()
+  (one, other) = (sides[(vertical + 1) % 3], sides[(vertical + 2) % 3])
+  top = extremes.farthest(positions, point => floors.height(floor, point))
+  ParcelSize { length: max(one, other), width: min(one, other), height: floors.height(floor, top) }
 }
 
 fn renumbered_box(fit: Fit<Cuboid>, indexes: [Int]) -> Fit<Cuboid> {

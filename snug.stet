@@ -5,13 +5,15 @@ pub module
 must not panic
 must terminate
 
-import vectors { Vec3 }
+import vectors { Vec3, vec3 }
 import ./grouping/gap { Gap }
 import ./grouping/groups
 import ./search/boxes
 import ./search/capsules
 import ./search/cloud { Cloud, is_rounding_of, rounding_ignores_repeats }
 import ./search/distinct { Distinct, is_first }
+import ./search/extremes
+import ./search/footprint
 import ./shapes/capsule
 import ./shapes/cuboid
 import ./shapes/floor as floors

@@ -33,10 +33,16 @@ fn width(points: [Point], direction: Point) -> F64 {
 
 // Returns the corners in counterclockwise order, by Andrew's monotone chain.
 fn convex_hull(take points: List<Point>) -> List<Point> {
+  (lower, upper) = hull_halves(points)
+  lower + upper
+}
+
+// The lower half begins at the leftmost corner, and the upper half at the rightmost.
+pub fn hull_halves(take points: List<Point>) -> (List<Point>, List<Point>) {
   points.sort_by(point => (point.x, point.y))
   lower = half_hull(points)
   points.reverse()
-  lower + half_hull(points)
+  (lower, half_hull(points))
 }
 
 // The last point is left off, since it begins the other half.

@@ -12,7 +12,11 @@ pub data Floor {
 }
 
 // How far the point is above the floor. It's negative for one that's below.
-pub fn height(floor: Floor, point: Vector) -> F64 {
-  up = frame.unit(floor.up) else panic("up was checked")
-  up.dot(point - floor.spot)
+pub fn height(floor: Floor, point: Vector) -> F64 { unit_up(floor).dot(point - floor.spot) }
+
+pub fn unit_up(floor: Floor) -> Vector { frame.unit(floor.up) else panic("up was checked") }
+
+// Whether up is along x, y or z, so that an upright box stands on the floor.
+pub fn is_square_to_axes(floor: Floor) -> Bool {
+  Int(floor.up.x != 0.0) + Int(floor.up.y != 0.0) + Int(floor.up.z != 0.0) == 1
 }

@@ -2,10 +2,10 @@ import snug { BadSetting, Floor, Problem, Scan }
 import vectors { vec3 }
 import ./samples { Point }
 
-const level = Floor { spot: vec3(0.0, 0.0, 0.0), up: vec3(0.0, 0.0, 2.0), margin: 0.5 }
+pub const level = Floor { spot: vec3(0.0, 0.0, 0.0), up: vec3(0.0, 0.0, 2.0), margin: 0.5 }
 
 // Two lids seen from above, and two points of the belt between them.
-const lids: List<Point> = [
+pub const lids: List<Point> = [
   vec3(12.0, 0.0, 2.0),
   vec3(14.0, 0.0, 2.0),
   vec3(14.0, 1.0, 2.0),

@@ -12,6 +12,7 @@ test "a row of points is split at its gaps, with the larger thing first" {
   scan = snug.measure_scan(row, p => p, gap: 1.0, fewest: 2)
   expect groups_of(scan) == [[1, 2, 4], [0, 5]] and scan.strays == [3]
   expect scan.floor_points.is_empty()
+  expect scan.things.all(thing => thing.standing_box is none and thing.parcel_size is none)
 
   box = scan.things[0].comparison.tilted_box
   expect box.layout == :straight and box.shape.dimensions() == [2.0, 0.0, 0.0]

@@ -16,7 +16,7 @@ fn width(points: [Point], axis: Point) -> F64 {
 }
 
 // Tries a side along every pair of points, which have to be in the plane z = 0.
-fn least_area(points: [Point]) -> F64 {
+pub fn least_area(points: [Point]) -> F64 {
   var least = F64.infinity()
   for i, a in points {
     for b in points[..i] {

@@ -6,7 +6,7 @@ import ./samples {
   GridPoint, Placement, Point, brick, on_grid, pill, placed, ranges, rounding_of, tilted,
 }
 
-fn firsts_within(points: [Point], margin: F64, clearance: fn(Point) -> F64) -> List<Int> {
+pub fn firsts_within(points: [Point], margin: F64, clearance: fn(Point) -> F64) -> List<Int> {
   var indexes = List<Int>()
   for index, point in points {
     if clearance(point) <= margin and not points[..index].has(point) { indexes.push(index) }
