@@ -1,0 +1,90 @@
+// Measures scans of a million points, and checks the answers that are known for them.
+
+import math { pi }
+import random { Rng }
+import snug { Floor, ParcelSize, Scan }
+import vectors { Vec3, vec3 }
+
+type Point = Vec3<F64>
+data WrongAnswer { scan: Text }
+
+const count = 1_000_000
+const level = Floor { spot: vec3(0.0, 0.0, 0.0), up: vec3(0.0, 0.0, 2.0), margin: 0.5 }
+
+fn check(name: Str, points: [Point], gap: F64, floor: Floor?, is_right: fn(Scan) -> Bool) {
+  start = Clock.monotonic()
+  scan = snug.measure_scan(points, point => point, gap, 10, floor)
+  elapsed = Clock.monotonic() - start
+  if not is_right(scan) { fail WrongAnswer { scan: "{name}, gap {gap}" } }
+  Console.print("{name}, gap {gap}: right in {elapsed}")
+}
+
+fn sizes(scan: Scan) -> List<Int> { scan.things.map(thing => thing.indexes.size) }
+
+fn has_parcels(scan: Scan, wanted: ParcelSize, slack: F64) -> Bool {
+  scan.things.all(thing => {
+    size = thing.parcel_size else return false
+    (size.length - wanted.length).abs() <= slack
+      and (size.width - wanted.width).abs() <= slack
+      and (size.height - wanted.height).abs() <= slack
+  })
+}
+
+fn lid_over_a_belt() {
+  points = List.filled_by(count, i => {
+    (x, y) = (i % 1000, i / 1000)
+    vec3(F64(x), F64(y), if 100 <= x <= 500 and 100 <= y <= 400 { 200.0 } else { 0.0 })
+  })
+
+  for gap in [2.0, 5000.0] {
+    check("a lid and a floor", points, gap, level, scan => {
+      sizes(scan) == [120_701]
+        and scan.floor_points.size == 879_299
+        and has_parcels(scan, ParcelSize { length: 400.0, width: 300.0, height: 200.0 }, 0.0)
+    })
+  }
+
+  check("a lid", points, 2.0, none, scan => sizes(scan) == [879_299, 120_701])
+  check("a lid", points, 5000.0, none, scan => sizes(scan) == [count])
+  check("a lid", points, 0.5, none, scan => scan.strays.size == count)
+}
+
+fn solid_cartons(edit rng: Rng) {
+  cartons = List.filled_by(count, i => {
+    carton = i % 40
+    side = vec3(F64(carton).cos(), F64(carton).sin(), 0.0)
+    vec3(F64(carton % 8) * 150.0, F64(carton / 8) * 150.0, 1.0 + 19.0 * rng.float())
+      + side * (40.0 * rng.float())
+      + vec3(-side.y, side.x, 0.0) * (30.0 * rng.float())
+  })
+
+  points = cartons + List.filled_by(300, i => vec3((2000.0).ldexp(i), 0.0, 9.0))
+  for gap in [2.5, 40.0] {
+    check("cartons and far specks", points, gap, level, scan => {
+      sizes(scan) == List.filled(40, 25_000)
+        and scan.strays.size == 300
+        and has_parcels(scan, ParcelSize { length: 40.0, width: 30.0, height: 20.0 }, 0.1)
+    })
+  }
+}
+
+// Every point is a corner of the footprint's outline.
+fn hoop() {
+  points = List.filled_by(count, i => {
+    angle = 2.0 * pi * F64(i) / F64(count)
+    (x, y) = (3.0 * angle.cos(), 2.0 * angle.sin())
+    vec3(0.8 * x - 0.6 * y, 0.6 * x + 0.8 * y, 1.0)
+  })
+
+  check("an oval hoop", points, 0.1, level, scan => {
+    sizes(scan) == [count]
+      and has_parcels(scan, ParcelSize { length: 6.0, width: 4.0, height: 1.0 }, 1e-9)
+  })
+}
+
+fn main() {
+  var rng = random.new(1)
+  lid_over_a_belt()
+  solid_cartons(edit rng)
+  hoop()
+}
