@@ -1,27 +1,30 @@
 // Says which points are near enough to be linked.
 
 import ../shapes/frame { Vector }
+import ../shapes/ranges { is_within }
 
-// This is 2^600. Multiplying by a power of two loses no digits.
-const magnification = 4.149515568880993e180
-
-// Distances are compared by their squares. A very short gap's square would be lost, so then every
-// length is magnified first.
-pub type Gap { length: F64, scale: F64 }
+// Distances are compared by their squares, which could be lost for a very short or long gap. So
+// lengths are first multiplied by `scale`, a power of two that loses no digits. The gap itself
+// becomes `reach`, which is from a half to 1 for all but the most extreme.
+pub type Gap { scale: F64, reach: F64 }
 
 pub fn Gap.new(length: F64) -> Gap {
-  Gap { length, scale: if length < 1e-100 { magnification } else { 1.0 } }
+  (_, exponent) = length.frexp()
+  scale = (1.0).ldexp(-exponent.clamp(-600, 600))
+  Gap { scale, reach: length * scale }
 }
 
 // Whether the points are no farther apart than the gap.
 pub fn Gap.links(self, a: Vector, b: Vector) -> Bool { @covers((a - b).abs()) }
 
 fn Gap.covers(self, offset: Vector) -> Bool {
-  (offset * @scale).length_squared() <= (@length * @scale) * (@length * @scale)
+  (offset * @scale).length_squared() <= @reach * @reach
 }
 
 // The lowest and the highest corner of an upright box.
 pub data Bounds { low: Vector, high: Vector }
+
+pub fn Bounds.center(self) -> Vector { @low.mix(@high, 0.5) }
 
 pub fn Bounds.width(self) -> F64 { (@high - @low).max_abs_component() }
 
@@ -29,4 +32,42 @@ pub fn Bounds.width(self) -> F64 { (@high - @low).max_abs_component() }
 // so it needs no margin.
 pub fn Gap.separates(self, a: Bounds, b: Bounds) -> Bool {
   not @covers((a.low - b.high).max(b.low - a.high).max(Vector.zero()))
+}
+
+// A position, and its index in the whole scan.
+pub data Spot { position: Vector, index: Int }
+
+// Whether there's an empty slab between the two lists that faces this way, and is thicker than the
+// gap. It's only a short cut, so it says no wherever rounding could leave a doubt.
+pub fn Gap.fits_between(self, these: [Spot], those: [Spot], toward: Vector) -> Bool {
+  require not these.is_empty()
+
+  origin = these[0].position
+  step = toward.normalize_or_zero() * @reach
+  if not @can_measure(origin, step) { return false }
+
+  var front = 0.0
+  for spot in these {
+    offset = @offset(origin, spot.position)
+    if not is_within(offset, 2.0) { return false }
+    if step.dot(offset) > front { front = step.dot(offset) }
+  }
+
+  back = front + @longest_advance(step)
+  those.all(spot => step.dot(@offset(origin, spot.position)) > back)
+}
+
+// These are the sizes for which the slack below is known to cover the rounding.
+fn Gap.can_measure(self, origin: Vector, step: Vector) -> Bool {
+  1e-20 <= @scale <= 1e20
+    and 0.0 <= @reach <= 1.0
+    and is_within(origin, 1e24)
+    and is_within(step, 2.0)
+}
+
+fn Gap.offset(self, from: Vector, to: Vector) -> Vector { (to - from) * @scale }
+
+// A link's dot product with the step is at most the mean of their squares.
+fn Gap.longest_advance(self, step: Vector) -> F64 {
+  (step.length_squared() + @reach * @reach) / 2.0 + 1e-11
 }

@@ -1,9 +1,8 @@
 // Splits points into the groups that chains of links make.
 
 import ../shapes/frame { Vector }
-import ./gap { Gap }
+import ./gap { Gap, Spot }
 import ./links
-import ./tree { Spot }
 
 // Groups the members, which are rising indexes of positions. The other positions link nothing.
 // Larger groups come first, and a tie goes to the one with the lowest index.

@@ -1,9 +1,11 @@
 // Joins linked points without trying every pair. Whole nodes of a tree are passed over if they're
 // too far apart to be linked, or if they're in one set already.
 
-import ./gap { Gap }
+import ./gap { Gap, Spot }
 import ./sets { Sets }
-import ./tree { Node, Spot, Tree }
+import ./tree { Node, Tree }
+
+const max_imbalance = 64
 
 // Returns, for each index below `count`, the lowest index that a chain of links joins it to.
 pub fn roots(take spots: List<Spot>, count: Size, gap: Gap) -> List<Int> {
@@ -37,11 +39,21 @@ fn join_across(edit sets: Sets, tree: Tree, nodes: (Node, Node), gap: Gap, is_on
       continue
     }
 
+    if is_parted_by_a_slab(tree, a, b, gap) { continue }
     (wider, other) = if is_wider(a, b) { (a, b) } else { (b, a) }
     (low, high) = tree.halves(wider)
     pending.push((low, other))
     pending.push((high, other))
   }
+}
+
+// Upright boxes can't part two tilted surfaces that are just over a gap apart. A slab can, but it
+// takes a look at every spot, which doesn't pay if a large node meets many small ones.
+fn is_parted_by_a_slab(tree: Tree, a: Node, b: Node, gap: Gap) -> Bool {
+  (few, many) = if a.size() <= b.size() { (a, b) } else { (b, a) }
+  if many.size() > max_imbalance * few.size() { return false }
+  toward = many.bounds.center() - few.bounds.center()
+  gap.fits_between(tree.spots_in(few), tree.spots_in(many), toward)
 }
 
 fn is_marked(node: Node, is_one_set: [Bool]) -> Bool {

@@ -1,13 +1,10 @@
 // A k-d tree: the points are halved again and again, each time across their widest side.
 
 import ../shapes/frame { Vector }
-import ./gap { Bounds }
+import ./gap { Bounds, Spot }
 
 // It's quicker to try each of this many points than to halve them again.
-const leaf_size = 12
-
-// A position, and its index in the whole scan.
-pub data Spot { position: Vector, index: Int }
+const leaf_size = 16
 
 // The spots from `start` up to `end`. The halves of node n are numbered 2n + 1 and 2n + 2. The
 // parts of a leaf aren't stored, and have no number.

@@ -82,9 +82,27 @@ fn hoop() {
   })
 }
 
+// No upright box can tell that these are unlinked, and there are too many pairs to try.
+fn near_misses(edit rng: Rng) {
+  sheets = List.filled_by(count, i => {
+    vec3(0.64, 0.48, -0.6) * (500.0 * rng.float())
+      + vec3(-0.6, 0.8, 0.0) * (500.0 * rng.float())
+      + vec3(0.48, 0.36, 0.8) * (5000.005 * F64(i % 2))
+  })
+
+  check("two tilted sheets", sheets, 5000.0, none, scan => sizes(scan) == [500_000, 500_000])
+
+  shells = List.filled_by(count, i => {
+    vec3(rng.normal(), rng.normal(), rng.normal()).normalize_or_zero() * (1.0 + 1.001 * F64(i % 2))
+  })
+
+  check("a shell in a shell", shells, 1.0, none, scan => sizes(scan) == [500_000, 500_000])
+}
+
 fn main() {
   var rng = random.new(1)
   lid_over_a_belt()
   solid_cartons(edit rng)
   hoop()
+  near_misses(edit rng)
 }
