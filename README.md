@@ -39,6 +39,7 @@ demo/main.stet is a longer example.
 | `fit_capsule(points, position)` | A `Fit<Capsule>` |
 | `compare(points, position)` | The fits `upright_box`, `tilted_box` and `capsule`, and which is `tightest` |
 | `fit_upright_box(points, position)` | Just the `Cuboid` along x, y and z, with no search |
+| `measure_scan(points, position, gap, fewest)` | A `Scan`, with each thing in it measured (see below) |
 
 - A **Fit** has the `shape`, the `layout` of the points (`:single_point`, `:straight`, `:flat` or
   `:solid`), the indexes of the points `touching` it, and the `rounding`, a length that's too short
@@ -54,12 +55,61 @@ demo/main.stet is a longer example.
   `clearance(point) >= -rounding`. If you rebuild a shape elsewhere from its numbers, grow it by
   `rounding` on every side.
 
-The first three calls take an optional `tolerance`, for points that were measured or came from F32s.
+All but `fit_upright_box` take an optional `tolerance`, for points that were measured or came from F32s.
 Points whose fitted box is no thicker than that count as flat or straight, and a point that near the
 surface touches it. The shape itself doesn't change.
 
 A call fails if there are no points, or a coordinate is NaN, infinite or beyond 1e100, where volumes
 begin to overflow.
+
+## A whole scan
+`measure_scan` takes a raw scan, with the belt, several parcels and some specks in it, and measures
+each parcel. This is from demo/belt/main.stet:
+
+```stet
+belt = snug.Floor { spot: vec3(0.0, 0.0, 0.0), up: vec3(0.0, 0.0, 1.0), margin: 0.5 }
+scan = snug.measure_scan(raw_scan(), point => point, gap: 2.0, fewest: 10, floor: belt)
+
+for thing in scan.things {
+  size = thing.parcel_size else panic("with a floor, every thing has a parcel size")
+  sides = [size.length, size.width, size.height].map(side => side.to_fixed(1)).join(" x ")
+  Console.print("a parcel of {sides} cm, from {thing.indexes.size} points")
+}
+// a parcel of 40.0 x 30.0 x 20.0 cm, from 1215 points
+// a parcel of 25.0 x 18.0 x 12.0 cm, from 494 points
+```
+
+Each position ends up in one of the **Scan**'s three lists:
+- `floor_points` are below the floor, or no more than its `margin` above it, along `up`. They link
+  nothing. The floor is optional, and `up` can have any length.
+- `things` are the groups with at least `fewest` different positions. Two points are linked if
+  they're no farther apart than the `gap`, and a chain of links makes a group. Things with more
+  positions come first, and a tie goes to the one whose first point comes earlier. There may be none.
+- `strays` are the points of the smaller groups.
+
+Every index is into the whole scan, in faces and touching lists too. Lists of indexes rise, and name
+only the first point at each position. A distance or a height that misses its limit only by rounding
+may go either way, but the order of the points never decides it.
+
+A **Thing** has its `indexes`, and the `comparison` that `compare` gives for its points alone. With a
+floor it also has these, which are otherwise none:
+- `standing_box` is a `Fit<Cuboid>` with one axis along up, and the smallest footprint of any such
+  box. It rests on the thing's points, so it needn't reach the floor. If up is along x, y or z, it's
+  the upright box unless turning saves room. On a slope it may be larger than the upright box. It
+  never competes for `tightest`.
+- `parcel_size` has that footprint's `length` and `width`, longer first, and the `height` of the
+  highest point above the floor.
+
+Points are refused with the same `Problem` as in the other calls, even those that would have been
+floor or strays. After that, the call fails with the first **BadSetting** of these:
+
+| BadSetting | When |
+|-|-|
+| `:gap` | It isn't finite and above zero |
+| `:fewest` | It's below 1 |
+| `:floor_spot` | It would be refused as a point |
+| `:floor_up` | It's zero or not finite |
+| `:floor_margin` | It's negative or not finite |
 
 ## How snug, and how fast
 Boxes start from the coordinate axes, the directions of greatest spread and frames made from extreme
