@@ -50,13 +50,31 @@ pub fn measure_scan<T>(
   floor: Floor? = none,
   tolerance: Tolerance = 0.0,
 ) -> Scan fails Problem | BadSetting {
+  spec given = points.map(point => position(point))
+
+  claim succeeds == (is_measurable(given) and first_bad_setting(gap, fewest, floor) is none)
+  claim if fails Problem(problem) { is_first_fault(problem, given) }
+  claim if fails BadSetting(setting) {
+    is_measurable(given) and first_bad_setting(gap, fewest, floor) == setting
+  }
+
+  claim if succeeds {
+    is_sorted_out(result, given, Gap(gap), fewest, plane_of(floor))
+  }
+
+  claim if succeeds {
+    every thing in result.things { is_measured(thing, given, plane_of(floor), tolerance) }
+  }
+
   positions = positions_of(points, position)
   check(positions)
   if setting_at_fault(gap, fewest, floor) is some(setting) { fail setting }
-  scan_of(positions, Gap(gap), fewest, floor, tolerance)
+  scan_of(positions, Gap(gap), fewest, plane_of(floor), tolerance)
 }
 
 fn setting_at_fault(gap: F64, fewest: Int, floor: Floor?) -> BadSetting? {
+  claim result == first_bad_setting(gap, fewest, floor)
+
   if not (gap.is_finite() and gap > 0.0) { return :gap }
   if fewest < 1 { return :fewest }
   Floor { spot, up, margin } = try floor
@@ -66,66 +84,120 @@ fn setting_at_fault(gap: F64, fewest: Int, floor: Floor?) -> BadSetting? {
   none
 }
 
-fn is_floor_point(point: Vec3<F64>, floor: Floor?) -> Bool {
-  floor is some(plane) and floors.height(plane, point) <= plane.margin
+fn is_floor_point(point: Vec3<F64>, floor: Plane?) -> Bool {
+  floor is some(plane) and plane.height(point) <= plane.margin
 }
 
 fn scan_of(
   positions: [Vec3<F64>],
   gap: Gap,
   fewest: Int,
-  floor: Floor?,
+  floor: Plane?,
   tolerance: Tolerance,
 ) -> Scan {
-  firsts = Distinct(positions).first_indexes.sorted()
-  raised = firsts.filter(index => not is_floor_point(positions[index], floor))
-  found = groups.of(positions, raised, gap)
-  large = found.filter(group => group.size >= fewest)
-  Scan {
-    things: large.map(group => thing_of(positions, group, floor, tolerance)),
-    strays: found.filter(group => group.size < fewest).flatten().sorted(),
-    floor_points: firsts.filter(index => is_floor_point(positions[index], floor)),
-  }
+  proved require is_measurable(positions)
+
+  claim succeeds and is_sorted_out(result, positions, gap, fewest, floor)
+  claim succeeds
+    and every thing in result.things { is_measured(thing, positions, floor, tolerance) }
+
+  (floor_points, raised) = split_at_floor(positions, floor)
+  (large, strays) = groups.sift(positions, raised, gap, fewest)
+  proof two_sides_place_each_once(large, strays, positions, floor)
+  things = large.map(group => thing_of(positions, group, floor, tolerance))
+  prove identical(things.map(thing => thing.indexes), large)
+  Scan { things, strays, floor_points }
+}
+
+// Returns the first point at each position: those of the floor, and then the others.
+fn split_at_floor(positions: [Vec3<F64>], floor: Plane?) -> (List<Int>, List<Int>) {
+  proved require is_measurable(positions)
+
+  claim result.0 == firsts_where(true, positions, floor)
+    and result.1 == firsts_where(false, positions, floor)
+
+  var firsts = Distinct(positions).first_indexes
+  firsts.sort_by_int(index => index)
+  prove groups.rises(firsts)
+  low = firsts.filter(index => is_floor_point(positions[index], floor))
+  high = firsts.filter(index => not is_floor_point(positions[index], floor))
+  proof same_members_sorted(low, firsts_where(true, positions, floor), (a, b) => a < b)
+  proof same_members_sorted(high, firsts_where(false, positions, floor), (a, b) => a < b)
+  (low, high)
 }
 
 // The thing is surveyed by itself, so that nothing else in the scan affects its rounding.
-fn thing_of(positions: [Vec3<F64>], indexes: [Int], floor: Floor?, tolerance: Tolerance) -> Thing {
-  survey = Survey(indexes.map(index => positions[index]), tolerance)
-  fits = survey.comparison()
-  comparison = Comparison {
+fn thing_of(positions: [Vec3<F64>], indexes: [Int], floor: Plane?, tolerance: Tolerance) -> Thing {
+  proved require is_measurable(positions), indexes.size > 0, are_below(indexes, positions.size)
+
+  claim succeeds and result.indexes == indexes and is_measured(result, positions, floor, tolerance)
+
+  own = indexes.map(index => positions[index])
+  spec kept = own
+  prove are_picked(kept, indexes, positions) and is_measurable(kept)
+  survey = Survey(own, tolerance)
+  prove identical(survey.positions, kept)
+  prove wraps(survey.upright_box, kept) and wraps(survey.snug_box, kept)
+  alone = survey.comparison()
+  comparison = renumbered(alone, indexes)
+  proof survey_agrees_with_compare(comparison, survey, alone, kept, indexes, positions, tolerance)
+  proof renumbering_keeps_the_fit(
+    comparison.upright_box.shape, survey.upright_box, kept, indexes, positions,
+  )
+  proof renumbering_keeps_the_fit(
+    comparison.tilted_box.shape, survey.snug_box, kept, indexes, positions,
+  )
+  prove every point in kept { comparison.capsule.shape.contains(point) }
+  plane = floor else return Thing { indexes, comparison, standing_box: none, parcel_size: none }
+
+  box = survey.standing_box(plane)
+  standing_box = renumbered_box(survey.box_fit(box), indexes)
+  proof renumbering_keeps_the_fit(standing_box.shape, box, kept, indexes, positions)
+  parcel_size = parcel_size_of(box, survey.positions, plane)
+  Thing { indexes, comparison, standing_box, parcel_size }
+}
+
+fn Survey.standing_box(self, floor: Plane) -> Cuboid {
+  proved require wraps(@upright_box, @positions)
+
+  claim wraps(result, @positions)
+
+  turned = cuboid.around(@positions, @cloud.origin, footprint.best_frame(@cloud, floor.up))
+  if not floor.is_square_to_axes() { return turned }
+  if is_worth_tilting(turned, @upright_box, @cloud.rounding) { turned } else { @upright_box }
+}
+
+fn parcel_size_of(standing_box: Cuboid, positions: [Vec3<F64>], floor: Plane) -> ParcelSize {
+  require not positions.is_empty()
+
+  [a, b, c] = standing_box.axes()
+  up = floor.up
+  vertical = vec3(up.dot(a), up.dot(b), up.dot(c)).dominant_axis()
+  sides = standing_box.size()
+  (one, other) = (sides[(vertical + 1) % 3], sides[(vertical + 2) % 3])
+  top = extremes.farthest(positions, point => floor.height(point))
+  ParcelSize { length: max(one, other), width: min(one, other), height: floor.height(top) }
+}
+
+// Returns the same comparison, naming `indexes[i]` wherever it named point i.
+fn renumbered(fits: Comparison, indexes: [Int]) -> Comparison {
+  proved require names_points_below(fits, indexes.size)
+
+  claim is_renumbered(result, fits, indexes)
+
+  Comparison {
     upright_box: renumbered_box(fits.upright_box, indexes),
     tilted_box: renumbered_box(fits.tilted_box, indexes),
     capsule: Fit { ..fits.capsule, touching: fits.capsule.touching.map(i => indexes[i]) },
     tightest: fits.tightest,
   }
-
-  plane = floor else return Thing { indexes, comparison, standing_box: none, parcel_size: none }
-  box = survey.standing_box(plane)
-  Thing {
-    indexes,
-    comparison,
-    standing_box: renumbered_box(survey.box_fit(box), indexes),
-    parcel_size: parcel_size_of(box, survey.positions, plane),
-  }
-}
-
-fn Survey.standing_box(self, floor: Floor) -> Cuboid {
-  turned = cuboid.around(@positions, @cloud.origin, footprint.best_frame(@cloud, floor.up))
-  if not floors.is_square_to_axes(floor) { return turned }
-  if is_worth_tilting(turned, @upright_box, @cloud.rounding) { turned } else { @upright_box }
-}
-
-fn parcel_size_of(standing_box: Cuboid, positions: [Vec3<F64>], floor: Floor) -> ParcelSize {
-  [a, b, c] = standing_box.axes()
-  up = floors.unit_up(floor)
-  vertical = vec3(up.dot(a), up.dot(b), up.dot(c)).dominant_axis()
-  sides = standing_box.size()
-  (one, other) = (sides[(vertical + 1) % 3], sides[(vertical + 2) % 3])
-  top = extremes.farthest(positions, point => floors.height(floor, point))
-  ParcelSize { length: max(one, other), width: min(one, other), height: floors.height(floor, top) }
 }
 
 fn renumbered_box(fit: Fit<Cuboid>, indexes: [Int]) -> Fit<Cuboid> {
+  proved require fit.shape.names_points_below(indexes.size), are_below(fit.touching, indexes.size)
+
+  claim result.shape.renumbers(fit.shape, indexes) and has_same_findings(result, fit, indexes)
+
   shape = cuboid.renumbered(fit.shape, indexes)
   Fit { ..fit, shape, touching: fit.touching.map(i => indexes[i]) }
 }

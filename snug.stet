@@ -16,12 +16,12 @@ import ./search/extremes
 import ./search/footprint
 import ./shapes/capsule
 import ./shapes/cuboid
-import ./shapes/floor as floors
+import ./shapes/floor as floors { Plane, plane_of }
 import ./shapes/frame
 import ./shapes/ranges { is_within }
 import ./shapes/zeros { have_same_positions }
 
-part scans, proofs/agreement, proofs/repeats
+part scans, scan_rules, proofs/agreement, proofs/repeats, proofs/sorting
 
 pub type Capsule = capsule.Capsule
 pub type Cuboid = cuboid.Cuboid
@@ -268,11 +268,15 @@ fn Survey.tightest(self, rival: Capsule) -> Wrapper {
 
 fn Survey.box_fit(self, box: Cuboid) -> Fit<Cuboid> {
   claim counts_long_sides(result.layout, @snug_box, @tolerance)
+  claim are_below(result.touching, @positions.size)
 
   @fit(box, box.dimensions()[2], point => box.clearance(point))
 }
 
 fn Survey.capsule_fit(self) -> Fit<Capsule> {
+  claim every point in @positions { result.shape.contains(point) }
+  claim are_below(result.touching, @positions.size)
+
   (start, end) = capsules.best_ends(@cloud, @snug_box)
   shape = capsule.around(@positions, start, end)
   @fit(shape, 2.0 * shape.radius, point => shape.clearance(point))

@@ -26,8 +26,8 @@ test "boxes are separated by the distance between their nearest spots" {
 
 test "a slab parts tilted rows that are just over the gap apart, and not those exactly at it" {
   (along, across) = (vec3(4.0, -3.0, 0.0) / 8.0, vec3(3.0, 4.0, 0.0))
-  these = [2, 0, 1, 3].map(index => Spot { position: along * F64(index), index })
-  those = these.map(spot => Spot { ..spot, position: spot.position + across })
+  these = [2, 0, 1, 3].map(index => Spot(along * F64(index), index))
+  those = these.map(spot => Spot(spot.position + across, spot.index + 4))
   expect Gap(4.999999).fits_between(these, those, across)
   expect not Gap(5.0).fits_between(these, those, each(across, -across, along, Vector.zero()))
 }

@@ -80,12 +80,18 @@ fn height(point: Vector, origin: Vector, axis: Vector) -> F64 { axis.dot(point -
 
 // Returns the same box, with each face naming `indexes[i]` where it named point i.
 pub fn renumbered(box: Cuboid, indexes: [Int]) -> Cuboid {
-  slabs = per_axis(i => {
-    slab = box.slabs[i]
-    Slab { ..slab, lowest: indexes[slab.lowest], highest: indexes[slab.highest] }
-  })
+  proved require box.names_points_below(indexes.size)
 
-  Cuboid { origin: box.origin, slabs }
+  claim result.renumbers(box, indexes)
+
+  [a, b, c] = box.slabs
+  Cuboid { ..box, slabs: [a.renumbered(indexes), b.renumbered(indexes), c.renumbered(indexes)] }
+}
+
+fn Slab.renumbered(self, indexes: [Int]) -> Slab {
+  proved require 0 <= @lowest < indexes.size, 0 <= @highest < indexes.size
+
+  Slab { ..self, lowest: indexes[@lowest], highest: indexes[@highest] }
 }
 
 // Whether the point is inside the box or on its surface.
@@ -263,5 +269,20 @@ spec fn is_first_at(
 pub spec fn Cuboid.coincides_with(self, other: Cuboid) -> Bool {
   identical(@origin, other.origin) and identical(@axes(), other.axes()) and every i in 0..3 {
     @slabs[i].low == other.slabs[i].low and @slabs[i].high == other.slabs[i].high
+  }
+}
+
+pub spec fn Cuboid.names_points_below(self, count: Int) -> Bool {
+  every slab in @slabs { 0 <= slab.lowest < count and 0 <= slab.highest < count }
+}
+
+// It's the other box, but that each face names `indexes[i]` where the other's names point i.
+pub spec fn Cuboid.renumbers(self, other: Cuboid, indexes: [Int]) -> Bool {
+  opaque
+  identical(@origin, other.origin) and every i in 0..3 {
+    (slab, was) = (@slabs[i], other.slabs[i])
+    identical((slab.axis, slab.low, slab.high), (was.axis, was.low, was.high))
+      and indexes.get(was.lowest) == slab.lowest
+      and indexes.get(was.highest) == slab.highest
   }
 }

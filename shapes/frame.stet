@@ -125,7 +125,7 @@ pub fn spans(frame: Frame, points: [Vector]) -> [Span; 3] {
 
 pub fn lengths(spans: [Span; 3]) -> [F64; 3] { per_axis(i => spans[i].length) }
 
-spec fn has_direction(vector: Vector) -> Bool { vector.is_finite() and vector != Vector.zero() }
+pub spec fn has_direction(vector: Vector) -> Bool { vector.is_finite() and vector != Vector.zero() }
 
 spec fn is_near_unit(vector: Vector) -> Bool {
   is_within(vector, 1.1) and vector.max_abs_component() >= 0.4

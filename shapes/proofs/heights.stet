@@ -123,3 +123,18 @@ proof fn heights_ignore_zeros(points: [Vector], others: [Vector], origin: Vector
     zeros.in_dot(axis, axis, a - origin, b - origin)
   }
 }
+
+pub proof fn renumbering_moves_no_face(
+  box: Cuboid,
+  other: Cuboid,
+  indexes: [Int],
+  points: [Vector],
+) {
+  require box.renumbers(other, indexes)
+
+  claim every k in 0..6 { indexes.get(other.faces()[k].point) == box.faces()[k].point }
+  claim every point in points {
+    box.contains(point) == other.contains(point)
+      and identical(box.clearance(point), other.clearance(point))
+  }
+}
