@@ -105,7 +105,6 @@ fn scan_of(
   (large, strays) = groups.sift(positions, raised, gap, fewest)
   proof two_sides_place_each_once(large, strays, positions, floor)
   things = large.map(group => thing_of(positions, group, floor, tolerance))
-  prove identical(things.map(thing => thing.indexes), large)
   Scan { things, strays, floor_points }
 }
 

@@ -275,7 +275,12 @@ fn Survey.box_fit(self, box: Cuboid) -> Fit<Cuboid> {
 
 fn Survey.capsule_fit(self) -> Fit<Capsule> {
   claim every point in @positions { result.shape.contains(point) }
-  claim are_below(result.touching, @positions.size)
+  claim lists_within(
+    result.touching,
+    @positions,
+    max(@tolerance, 2.0 * result.shape.radius * 1e-6),
+    point => result.shape.clearance(point),
+  )
 
   (start, end) = capsules.best_ends(@cloud, @snug_box)
   shape = capsule.around(@positions, start, end)

@@ -74,20 +74,7 @@ fn roots_of(positions: [Vector], members: [Int], gap: Gap) -> List<Int> {
   claim result.size == positions.size and follows_links(result, positions, members, gap)
 
   spots = members.map(index => Spot(positions[index], index))
-  spec given = spots
-  prove every i in 0..members.size {
-    given[i].index == members[i] and identical(given[i].position, positions[members[i]])
-  }
-
   tree = Tree(spots)
-  prove every spot in tree.spots {
-    members.has(spot.index) and identical(positions.get(spot.index), some(spot.position))
-  }
-
-  prove every i in 0..members.size {
-    any spot in tree.spots { identical(given[i], spot) }
-  }
-
   roots = links.roots(tree, positions.size, gap)
   proof spots_stand_for_members(roots, tree.spots, positions, members, gap)
   roots

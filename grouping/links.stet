@@ -7,6 +7,7 @@ import ./tree { Node, Tree, is_split }
 
 part proofs/joining
 
+// A slab is only tried if neither node has over this many times the other's spots.
 const max_imbalance = 64
 
 // Returns a number for each index below `count`. Spots get the same one just if links join them.
@@ -52,9 +53,6 @@ fn has_one_root(edit sets: Sets, tree: Tree, node: Node) -> Bool {
 
   root = sets.find(tree.spots[node.start].index)
   for at in node.start..node.end {
-    invariant identical(sets.roots, old sets.roots)
-    invariant every i in node.start..at { root_at(sets.roots, tree.spots, i) == root }
-
     if sets.find(tree.spots[at].index) != root { return false }
   }
 
@@ -71,8 +69,6 @@ fn join_across(edit sets: Sets, tree: Tree, nodes: (Node, Node), gap: Gap, is_on
 
   var pending: List<(Node, Node)> = [nodes]
   while not pending.is_empty() {
-    invariant keeps_joins(sets.roots, old sets.roots)
-    invariant joins_only_links(sets.roots, tree.spots, gap)
     invariant every pair in pending { tree.has(pair.0) and tree.has(pair.1) }
     invariant leaves_only(pending, nodes, sets.roots, tree.spots, gap)
     decreases pending.sum(pair => work(pair))
@@ -89,7 +85,6 @@ fn join_across(edit sets: Sets, tree: Tree, nodes: (Node, Node), gap: Gap, is_on
     (low, high) = tree.halves(wider)
     pending.push((low, other))
     pending.push((high, other))
-    proof halving_saves_work(wider, low, high, other)
     proof halving_loses_no_pair(before.0, pending, nodes, sets.roots, tree.spots, gap)
   }
 }
@@ -158,8 +153,6 @@ fn join_each(edit sets: Sets, tree: Tree, a: Node, b: Node, gap: Gap) {
   claim joins_across(sets.roots, tree.spots, gap, a, b)
 
   for at in a.start..a.end {
-    invariant keeps_joins(sets.roots, old sets.roots)
-    invariant joins_only_links(sets.roots, tree.spots, gap)
     invariant every i in a.start..at {
       every j in b.start..b.end { is_settled(sets.roots, tree.spots, gap, i, j) }
     }
@@ -176,9 +169,6 @@ fn join_one(edit sets: Sets, spots: [Spot], from: Size, node: Node, gap: Gap) {
   claim every j in node.start..node.end { is_settled(sets.roots, spots, gap, from, j) }
 
   for to in node.start..node.end {
-    invariant keeps_joins(sets.roots, old sets.roots) and joins_only_links(sets.roots, spots, gap)
-    invariant every j in node.start..to { is_settled(sets.roots, spots, gap, from, j) }
-
     if gap.links(spots[from].position, spots[to].position) {
       spec before = sets.roots
       sets.join(spots[from].index, spots[to].index)

@@ -21,7 +21,6 @@ pub fn Sets.find(edit self, index: Int) -> Int {
 
   var at = index
   while @parents[at] != at {
-    invariant lead_to(@parents, @roots) and 0 <= at < @roots.size and @roots[at] == @roots[index]
     decreases at
 
     grandparent = @parents[@parents[at]]
@@ -47,13 +46,9 @@ pub fn Sets.join(edit self, a: Int, b: Int) {
 pub fn Sets.into_roots(take self) -> List<Int> {
   claim identical(result, old @roots)
 
-  spec roots = @roots
+  // A parent comes before its children, so by their turn it points to the root.
   var parents = take @parents
-  for index in 0..parents.size {
-    invariant lead_to(parents, roots) and every done in 0..index { parents[done] == roots[done] }
-
-    parents[index] = parents[parents[index]]
-  }
+  for index in 0..parents.size { parents[index] = parents[parents[index]] }
 
   parents
 }

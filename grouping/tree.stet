@@ -62,7 +62,6 @@ fn arrange(edit spots: [Spot]) -> List<(Size, Size)> {
   var runs: List<(Size, Size)> = [(0, spots.size)]
   for number in 0..spots.size {
     invariant runs.size == 2 * number + 1 and are_nested(runs, spots.size)
-    invariant have_same_spots(spots, old spots)
 
     (start, end) = runs[number]
     if end - start <= leaf_size { break }

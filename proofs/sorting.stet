@@ -67,8 +67,6 @@ proof fn survey_agrees_with_compare(
       is_renumbered(fits, again, indexes)
     }
   } by {
-    prove identical(other, own)
-    prove identical(positions_of(other, itself), own)
     prove identical(compare(other, itself, tolerance), alone)
   }
 }

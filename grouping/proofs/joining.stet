@@ -87,13 +87,6 @@ spec fn work(pair: (Node, Node)) -> Int {
   2 * pair.0.size() * pair.1.size() - 1
 }
 
-proof fn halving_saves_work(whole: Node, low: Node, high: Node, other: Node) {
-  require is_split(whole, low, high)
-
-  claim work((low, other)) + work((high, other)) < work((whole, other))
-  claim work((whole, other)) == work((other, whole))
-}
-
 proof fn links_go_both_ways(spots: [Spot], gap: Gap) {
   claim every i in 0..spots.size {
     every j in 0..spots.size {
@@ -119,6 +112,8 @@ proof fn a_link_may_be_joined(
   claim keeps_joins(roots, before) and is_settled(roots, spots, gap, i, j)
   claim joins_only_links(roots, spots, gap)
 
+  // A side that cuts no link cut neither of the two sets, and has both ends of this link or
+  // neither.
   prove every side: List<Int> {
     if cuts_no_link(side, spots, gap) { cuts_no_set(side, spots, roots) }
   } by {
@@ -254,12 +249,6 @@ proof fn no_links_either_way(spots: [Spot], gap: Gap, a: Node, b: Node) {
   }
 
   claim have_no_links(spots, gap, a, b) and have_no_links(spots, gap, b, a)
-
-  prove every i in a.start..a.end {
-    every j in b.start..b.end { not are_linked(spots, gap, i, j) }
-  } by {
-    prove not gap.links(these[i - a.start].position, those[j - b.start].position)
-  }
 
   links_go_both_ways(spots, gap)
 }

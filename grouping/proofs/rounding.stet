@@ -57,6 +57,8 @@ proof fn covers_shorter(gap: Gap, short: Vector, long: Vector) {
   squares_keep_order(short.y, long.y, gap.scale)
   squares_keep_order(short.z, long.z, gap.scale)
   sums_keep_order(a.x * a.x, b.x * b.x, a.y * a.y, b.y * b.y)
+
+  // The third square is added to the first two.
   sums_keep_order(a.x * a.x + a.y * a.y, b.x * b.x + b.y * b.y, a.z * a.z, b.z * b.z)
 }
 
@@ -77,13 +79,10 @@ proof fn sums_keep_order(a: F64, b: F64, c: F64, d: F64) {
 
   claim 0.0 <= a + c <= b + d
 
-  if b.is_finite() and d.is_finite() {
-    prove a + c <= b + c <= b + d
-  } else {
-    prove b + d == F64.infinity()
-  }
+  if b.is_finite() and d.is_finite() { prove a + c <= b + c <= b + d }
 }
 
+// No link from behind the slab's front reaches past its back.
 proof fn link_stops_short(
   gap: Gap,
   origin: Vector,
@@ -153,11 +152,6 @@ proof fn unscaled_is_limited(length: F64, scale: F64) {
   require 1e-20 <= scale <= 1e20, (length * scale).abs() <= 2.0
 
   claim length.abs() <= 1e21
-
-  prove length.is_finite()
-
-  if length > 1e21 { prove 1e21 * 1e-20 <= 1e21 * scale <= length * scale }
-  if length < -1e21 { prove length * scale <= -1e21 * scale <= -1e21 * 1e-20 }
 }
 
 proof fn neighbor_is_limited(origin: F64, a: F64, b: F64) {
@@ -165,12 +159,6 @@ proof fn neighbor_is_limited(origin: F64, a: F64, b: F64) {
   require (a - origin).abs() <= 1e21, max(a, b) - min(a, b) <= 1e21
 
   claim a.abs() <= 1e25 and b.abs() <= 1e25
-
-  if a > 2e24 { prove 2e24 - 1e24 <= 2e24 - origin <= a - origin }
-  if a < -2e24 { prove a - origin <= -2e24 - origin <= -2e24 - -1e24 }
-  prove a.abs() <= 2e24
-  if b > 1e25 { prove 1e25 - 2e24 <= 1e25 - a <= b - a }
-  if b < -1e25 { prove -2e24 - -1e25 <= a - -1e25 <= a - b }
 }
 
 spec fn is_near_sum(first: F64, second: F64, sum: F64) -> Bool {
@@ -229,6 +217,4 @@ proof fn slack_is_enough(level: F64, advance: F64, end: F64, front: F64, squares
   require 2.0 * advance <= squares.0 + squares.1 + 1e-12
 
   claim end <= front + ((squares.0 + squares.2) / 2.0 + 1e-11)
-
-  prove level + advance + 3e-12 <= front + ((squares.0 + squares.2) / 2.0 + 1e-11)
 }
