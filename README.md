@@ -121,9 +121,15 @@ capsules was 1% larger. Those are measurements, and not limits.
 A fit takes a few milliseconds for a small cloud, and some 50 ms for a thousand points on a
 ball. Comparing all the wrappers for a million points takes about a second and 110 MB.
 
+A standing box's footprint isn't a search of that kind: it's the smallest, apart from rounding. A
+scan of a million points with a few dozen things takes up to about 3 seconds and 190 MB, with a narrow
+gap or a wide one. It's slower if dense surfaces face each other from barely more than the gap. The
+worst that's known is 15 to 30 seconds, for a small ball inside a shell that's everywhere a millionth
+too far from it to be linked.
+
 ## What's proved
-These hold in real floating-point arithmetic. The claims are on the calls in snug.stet, and those
-that compare calls are in proofs/.
+These hold in real floating-point arithmetic. This table is for the four calls in snug.stet, which
+has their claims. Those that compare calls are in proofs/.
 
 | Rule | What's proved | What's only tested |
 |-|-|-|
@@ -143,11 +149,28 @@ That the shapes are snug is only tested, and the proofs would allow a box that n
 tests, bricks, capsules and whole or cut tetrahedra get their known answers, flat points get the
 smallest rectangle, and random tilts and moves find nothing smaller.
 
+`measure_scan` has its claims in scans.stet, and their terms in scan_rules.stet.
+
+| Rule | What's proved | What's only tested |
+|-|-|-|
+| One place | The first point at each position is in exactly one place: the floor, the strays or one thing. Those lists rise, and have nothing else. | |
+| Floor | The floor points are exactly those whose height, as the package works it out, is at most the margin. | That this is the height along up. |
+| Links | No link leads from a thing to a stray or another thing, and a thing can't be split without cutting a link. Floor points link nothing. | That the package's test for a link, which the claims share, means no farther apart than the gap. |
+| Things and strays | Each thing has at least `fewest` positions, and each stray's group has fewer. Things are in the order given above. | |
+| Measurements | A thing's comparison is the one that `compare` gives for the points at its `indexes`, bit for bit, with indexes into the whole scan. | |
+| Inside | The point at each of a thing's `indexes` is inside all of its wrappers, including the standing box, as their `contains` judges it. | |
+| Standing | There's a standing box and a parcel size just if there's a floor. The box has the thing's label and rounding, and each face names a point of the thing that's on the box's surface. | That it's along up, has the smallest footprint, and stays upright when it should. That a face's point is on that very face. Its touching list, and the parcel size's numbers. |
+| Repeats and order | Nothing, beyond what follows from the rows above. | That repeats change nothing, and that reordering moves no position to another group. |
+| Refusals | A scan is refused for the reasons above and no others, and for the first of them. | Its message. |
+| No crashes | The call ends and doesn't panic, short of running out of memory. | A million points, in test/large_scans.stet. |
+
+These proofs take some claims of Stet's own library on trust, as `stet prove` reports.
+
 **Checked on every call.** The searches aren't proved to give sensible answers, so the proofs rest on
-two checks. If a box's axes weren't square, you'd get the upright box and its label. If a capsule's
-ends were beyond 1e104, you'd get a ball about the upright box's lowest corner. Neither comes with a
-warning. No input is known to fail either check, and tests look for one. A negative or NaN
-`tolerance` panics in the caller.
+two checks. If a box's axes weren't square, you'd get the upright box and its label, and a standing
+box would be upright even on a slope. If a capsule's ends were beyond 1e104, you'd get a ball about
+the upright box's lowest corner. Neither comes with a warning. No input is known to fail either
+check, and tests look for one. A negative or NaN `tolerance` panics in the caller.
 
 The prover checks the generic calls with the points that this project passes them: Ints, vectors and
 the demo's records. The laws in proofs/ are for vectors. A call only uses a point to ask for its
