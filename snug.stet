@@ -132,7 +132,13 @@ pub fn compare<T>(
       and result.capsule.layout == result.tilted_box.layout
   }
 
-  Survey(positions_of(points, position), tolerance).comparison()
+  survey = Survey(positions_of(points, position), tolerance)
+  fits = survey.comparison()
+
+  // Without these steps, the proof takes a long search.
+  prove identical(survey.positions, positions)
+  prove lists_capsule_contacts(fits.capsule, survey.positions, tolerance)
+  fits
 }
 
 // Returns a snug box around the points, tilted if that makes it smaller.
