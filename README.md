@@ -164,7 +164,8 @@ smallest rectangle, and random tilts and moves find nothing smaller.
 | Refusals | A scan is refused for the reasons above and no others, and for the first of them. | Its message. |
 | No crashes | The call ends and doesn't panic, short of running out of memory. | A million points, in test/large_scans.stet. |
 
-These proofs take some claims of Stet's own library on trust, as `stet prove` reports.
+These proofs take some claims of Stet's own library on trust, as `stet prove` reports. `stet add`
+mentions two loops that may not end, since it's the claims that prove that they do.
 
 **Checked on every call.** The searches aren't proved to give sensible answers, so the proofs rest on
 two checks. If a box's axes weren't square, you'd get the upright box and its label, and a standing
