@@ -16,6 +16,8 @@ None.
    share a thing only through links, and linked points are never parted.
 9. Every point of a thing is inside each of that thing's wrappers.
 10. Reordering a scan's points moves no position to another group.
+11. With no snap angle, or one of 0, nothing snaps, and the option changes no answer.
+12. A box that I get is exactly the upright box, or exactly the box that I'd get with no snap angle.
 
 ## Other rules
 - Of points at the same position, only the first is named, even as touching. 0 and -0 are the same
@@ -23,21 +25,27 @@ None.
 - `rounding` is 8 epsilons of the largest coordinate plus 32 of the upright box's diagonal, and at
   least 1e-100. So a cloud that's smaller than that is labeled a single point.
 - One rounding serves all three axes, so a unit cube at x = 1e15 is labeled a single point.
-- The layout is how many sides of the fitted box are longer than the rounding and the tolerance.
+- The layout is how many sides of the fitted box, before any snap, are longer than the rounding and
+  the tolerance. So a tilted card is still flat when it snaps to a box with some thickness (rule 4).
 - A tolerance goes by the fitted box, even where a thinner slab would hold the points.
-- Around flat or straight points the box is the tightest, and it's chosen by its area or its length.
+- Around flat or straight points the box is chosen by its area or its length. It's the tightest,
+  unless a snap gives it a volume and the capsule has less.
+- The tightest is judged after any snap, so a capsule that lost to the tilted box may win (rule 6).
+- A snap angle never changes the capsule.
+- A snap goes by the box's axes alone, however much room it costs. That includes axes that the points
+  don't settle, such as those across a line or a drum.
 - A fitted box is the best that the search finds, with no bound on how near the smallest it is.
 - A search that goes wrong gives the upright box or a ball, with no warning.
 - `contains` doesn't allow for the rounding.
 - `fit_upright_box` returns no label and no rounding.
 - A point touches a shape if it's within the rounding, the tolerance, or a millionth of the shape's
   thickness, which is a box's shortest side or a capsule's diameter. Every point of a flat cloud
-  touches its fitted box.
+  touches its fitted box, unless that has snapped.
 - A box stays upright unless tilting saves more than one part in 10^12, or leaves it with fewer
   sides that are longer than the rounding.
 - A box's axes are right-handed, and ordered to be as near to x, y and z as they can.
 - The tolerance doesn't affect which wrapper is the tightest. A negative or NaN one is a caller's
-  bug, and panics.
+  bug, and panics. So does a snap angle that's NaN or outside 0 to 45. One of -0 counts as 0.
 - A point that isn't finite is in no shape, and its `clearance` may be NaN.
 - A refusal names the first point at fault. One that has both faults is called not finite.
 - The tolerance widens neither a scan's gap nor its floor's margin.
