@@ -51,6 +51,10 @@ pub type Layout = single_point | straight | flat | solid
 // be flat or straight. It's for noisy points, and never changes the shape itself.
 pub type Tolerance = F64 where it >= 0.0
 
+// In degrees. A box whose axes are all this near to x, y or z gives way to the upright box. An
+// angle of 0 snaps nothing.
+pub type SnapAngle = F64 where 0.0 <= it <= 45.0
+
 // A box or a capsule, and what was learned of the points in it.
 pub data Fit<Shape> {
   shape: Shape,
@@ -141,11 +145,13 @@ pub fn compare<T>(
   fits
 }
 
-// Returns a snug box around the points, tilted if that makes it smaller.
+// Returns a snug box around the points, tilted if that makes it smaller. If the tilt is within the
+// snap angle, it returns the upright box instead.
 pub fn fit_box<T>(
   points: [T],
   position: pure fn(T) -> Vec3<F64>,
   tolerance: Tolerance = 0.0,
+  snap_angle: SnapAngle = 0.0,
 ) -> Fit<Cuboid> fails Problem {
   spec positions = points.map(point => position(point))
 
@@ -158,14 +164,14 @@ pub fn fit_box<T>(
   claim if succeeds { result.shape.rests_on(positions) }
   claim if succeeds { result.shape.is_collider_for(positions) }
   claim if succeeds { is_rounding_of(result.rounding, positions) }
-  claim if succeeds { is_labeled(result, tolerance) }
+  claim if succeeds and snap_angle == 0.0 { is_labeled(result, tolerance) }
   claim if succeeds { lists_box_contacts(result, positions, tolerance) }
   claim if succeeds {
     is_no_larger(result.shape, fit_upright_box(points, position), result.rounding)
   }
 
   survey = Survey(positions_of(points, position), tolerance)
-  survey.box_fit(survey.snug_box)
+  survey.box_fit(survey.snapped(survey.snug_box, snap_angle))
 }
 
 // Returns a snug capsule around the points.
@@ -227,6 +233,7 @@ type Survey {
   first_indexes: List<Int>,
   cloud: Cloud,
   upright_box: Cuboid,
+  // This is never snapped, so that a snap angle changes neither the layout nor the capsule.
   snug_box: Cuboid,
   // The caller's tolerance, or the rounding if that's more.
   tolerance: F64,
@@ -252,6 +259,11 @@ fn Survey.new(take positions: List<Vec3<F64>>, tolerance: Tolerance) -> Survey f
     first_indexes,
     cloud,
   }
+}
+
+fn Survey.snapped(self, box: Cuboid, snap_angle: SnapAngle) -> Cuboid {
+  if snap_angle > 0.0 and frame.is_near_upright(box.axes(), snap_angle) { return @upright_box }
+  box
 }
 
 fn Survey.comparison(self) -> Comparison {

@@ -97,6 +97,19 @@ pub fn nearest_upright(frame: Frame) -> Frame {
   })
 }
 
+// Whether each axis is within this many degrees of x, y or z, pointing either way.
+pub fn is_near_upright(frame: Frame, degrees: F64) -> Bool {
+  [u, v, w] = frame
+  lean(u) <= degrees and lean(v) <= degrees and lean(w) <= degrees
+}
+
+// The angle in degrees from the nearest of x, y and z. A cosine would lose a small angle's digits.
+fn lean(axis: Vector) -> F64 {
+  nearest = axis.dominant_axis()
+  aside = axis.component((nearest + 1) % 3).hypot(axis.component((nearest + 2) % 3))
+  aside.atan2(axis.component(nearest).abs()).to_degrees()
+}
+
 // Turns the frame about `turn`, whose length is the tangent of half the angle (a Gibbs vector).
 pub fn turned(frame: Frame, turn: Vector) -> Frame {
   factor = 2.0 / (1.0 + turn.length_squared())

@@ -34,3 +34,15 @@ test "a frame isn't square if it's empty, stretched, skewed, mirrored or not a n
     expect not is_square([wrong, v, w]) and not is_square([v, w, wrong])
   }
 }
+
+test "a frame is as near upright as its turn, however small, whichever way its axes point" {
+  degrees = each(1e-200, 1e-9, 1.0, 44.9)
+  (cos, sin) = (degrees.to_radians().cos(), degrees.to_radians().sin() * each(1.0, -1.0))
+  (first, sign) = (each(0..3), each(1.0, -1.0))
+  [x, y, z] = per_axis(i => upright[(first + i) % 3] * sign)
+  (u, v) = (x * cos + y * sin, y * cos - x * sin)
+  for frame in [[u, v, z], [z, u, v], [v, z, u]] {
+    expect is_near_upright(frame, degrees * (1.0 + 1e-14))
+    expect not is_near_upright(frame, degrees * (1.0 - 1e-14))
+  }
+}
