@@ -137,7 +137,7 @@ fn thing_of(positions: [Vec3<F64>], indexes: [Int], floor: Plane?, tolerance: To
   survey = Survey(own, tolerance)
   prove identical(survey.positions, kept)
   prove wraps(survey.upright_box, kept) and wraps(survey.snug_box, kept)
-  alone = survey.comparison()
+  alone = survey.comparison(0.0)
   comparison = renumbered(alone, indexes)
   proof survey_agrees_with_compare(comparison, survey, alone, kept, indexes, positions, tolerance)
   proof renumbering_keeps_the_fit(

@@ -70,7 +70,7 @@ pub type Wrapper = upright_box | tilted_box | capsule
 // All three wrappers around the same points.
 pub data Comparison {
   upright_box: Fit<Cuboid>,
-  // This is the upright box again if no tilt helps.
+  // This is the upright box again if no tilt helps, or if the tilt is within the snap angle.
   tilted_box: Fit<Cuboid>,
   capsule: Fit<Capsule>,
   // The one that wastes the least room. A tie goes to the simpler: upright, then tilted.
@@ -90,6 +90,7 @@ pub fn compare<T>(
   points: [T],
   position: pure fn(T) -> Vec3<F64>,
   tolerance: Tolerance = 0.0,
+  snap_angle: SnapAngle = 0.0,
 ) -> Comparison fails Problem {
   spec positions = points.map(point => position(point))
 
@@ -130,14 +131,14 @@ pub fn compare<T>(
   }
 
   claim if succeeds { names_the_tightest(result) }
+  claim if succeeds and snap_angle == 0.0 { is_labeled(result.tilted_box, tolerance) }
   claim if succeeds {
-    is_labeled(result.tilted_box, tolerance)
-      and result.upright_box.layout == result.tilted_box.layout
+    result.upright_box.layout == result.tilted_box.layout
       and result.capsule.layout == result.tilted_box.layout
   }
 
   survey = Survey(positions_of(points, position), tolerance)
-  fits = survey.comparison()
+  fits = survey.comparison(snap_angle)
 
   // Without these steps, the proof takes a long search.
   prove identical(survey.positions, positions)
@@ -266,22 +267,23 @@ fn Survey.snapped(self, box: Cuboid, snap_angle: SnapAngle) -> Cuboid {
   box
 }
 
-fn Survey.comparison(self) -> Comparison {
+fn Survey.comparison(self, snap_angle: SnapAngle) -> Comparison {
+  box = @snapped(@snug_box, snap_angle)
   capsule_fit = @capsule_fit()
   Comparison {
     upright_box: @box_fit(@upright_box),
-    tilted_box: @box_fit(@snug_box),
-    tightest: @tightest(capsule_fit.shape),
+    tilted_box: @box_fit(box),
+    tightest: @tightest(box, capsule_fit.shape),
     capsule: capsule_fit,
   }
 }
 
 // The wrappers hold the same points, so the one that wastes least is the one of least volume. A box
-// around flat or straight points has none but for rounding, which a capsule mustn't win by.
-fn Survey.tightest(self, rival: Capsule) -> Wrapper {
-  is_solid = layout_of(@snug_box, @cloud.rounding) is :solid
-  if is_solid and rival.volume() < @snug_box.volume() { return :capsule }
-  if @snug_box == @upright_box { :upright_box } else { :tilted_box }
+// that's flat or straight has none but for rounding, which a capsule mustn't win by.
+fn Survey.tightest(self, box: Cuboid, rival: Capsule) -> Wrapper {
+  is_solid = layout_of(box, @cloud.rounding) is :solid
+  if is_solid and rival.volume() < box.volume() { return :capsule }
+  if box == @upright_box { :upright_box } else { :tilted_box }
 }
 
 fn Survey.box_fit(self, box: Cuboid) -> Fit<Cuboid> {

@@ -56,20 +56,22 @@ fn comparison_ignores_later_repeats(
   points: [Vec3<F64>],
   others: [Vec3<F64>],
   tolerance: Tolerance,
+  snap_angle: SnapAngle,
 ) -> ProofOnly<Bool> fails Problem {
   proved require ends_in_repeats(others, points)
 
   claim succeeds and result
 
   prove is_measurable(others)
-  (fit, again) = (compare(points, itself, tolerance), compare(others, itself, tolerance))
+  fit = compare(points, itself, tolerance, snap_angle)
+  again = compare(others, itself, tolerance, snap_angle)
   spec few = positions_of(points, itself)
   spec many = positions_of(others, itself)
   prove identical(few, points) and identical(many, others)
   spec survey = Survey(few, tolerance)
   spec other = Survey(many, tolerance)
   proof surveys_agree(few, many, tolerance)
-  proof comparisons_agree(survey, other)
+  proof comparisons_agree(survey, other, snap_angle)
   proof_only(identical(fit, again))
 }
 
@@ -183,15 +185,15 @@ proof fn capsule_fits_agree(survey: Survey, other: Survey) {
   same_members_sorted(survey.capsule_fit().touching, other.capsule_fit().touching, (a, b) => a < b)
 }
 
-proof fn comparisons_agree(survey: Survey, other: Survey) {
+proof fn comparisons_agree(survey: Survey, other: Survey, snap_angle: SnapAngle) {
   require survey.is_continued_by(other)
-  require survey.comparison() returns _, other.comparison() returns _
+  require survey.comparison(snap_angle) returns _, other.comparison(snap_angle) returns _
 
-  claim identical(survey.comparison(), other.comparison())
+  claim identical(survey.comparison(snap_angle), other.comparison(snap_angle))
 
   // It's made of three fits.
   box_fits_agree(survey, other, survey.upright_box)
-  box_fits_agree(survey, other, survey.snug_box)
+  box_fits_agree(survey, other, survey.snapped(survey.snug_box, snap_angle))
   capsule_fits_agree(survey, other)
 }
 

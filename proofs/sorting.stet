@@ -58,7 +58,7 @@ proof fn survey_agrees_with_compare(
 ) {
   require are_picked(own, indexes, positions), is_renumbered(fits, alone, indexes)
   require Survey(own, tolerance) returns made and identical(made, survey)
-  require survey.comparison() returns _, identical(survey.comparison(), alone)
+  require survey.comparison(0.0) returns _, identical(survey.comparison(0.0), alone)
 
   claim is_comparison_of(fits, indexes, positions, tolerance)
 

@@ -4,7 +4,7 @@ import sim
 import snug { Cuboid, Fit }
 import tasks
 import vectors { vec3 }
-import ./samples { Point, brick }
+import ./samples { GridPoint, Placement, Point, brick, on_grid, placed, ranges }
 
 pub const carton = brick(40.0, 30.0, 20.0).map(p => p + vec3(0.0, 0.0, 1.0))
 
@@ -32,12 +32,18 @@ test "a carton that's nearly upright gets the upright box, whichever axes it's n
   fit = snug.fit_box(points, p => p, snap_angle: 2.0)
   expect fit.shape == snug.fit_upright_box(points, p => p) and sides_of(fit) == sides
   expect fit.touching == [0, 1, 2, 3, 4, 5, 6, 7]
+
+  fits = snug.compare(points, p => p, snap_angle: 2.0)
+  expect fits.tilted_box == fit and fits.upright_box == fit and fits.tightest == :upright_box
 }
 
 test "a carton that's turned by more than the snap angle stays tilted" {
-  points = about_z(carton, 1.0)
-  fit = snug.fit_box(points, p => p, snap_angle: each(0.5, 0.0, -0.0))
+  (points, snap_angle) = (about_z(carton, 1.0), each(0.5, 0.0, -0.0))
+  fit = snug.fit_box(points, p => p, 0.0, snap_angle)
   expect fit == snug.fit_box(points, p => p) and sides_of(fit) == "40.000 30.000 20.000"
+
+  fits = snug.compare(points, p => p, 0.0, snap_angle)
+  expect fits == snug.compare(points, p => p) and fits.tightest == :tilted_box
 }
 
 // Its axes are 1.5, 2.121 and 1.5 degrees from x, y and z.
@@ -72,13 +78,71 @@ test "a card and a line keep their labels when they snap to a box with a volume"
   expect fit.layout == layout
 }
 
+test "a capsule that lost to the tilted box may beat the snapped one" {
+  (width, height) = each((0.1, 0.1), (0.1, 0.0), (0.0, 0.0))
+  rod = about_x(about_z(brick(100.0, width, height), 10.0), 10.0)
+  expect snug.compare(rod, p => p).tightest == :tilted_box
+  expect snug.compare(rod, p => p, snap_angle: 20.0).tightest == :capsule
+}
+
+test "a snapped box that still has no volume is the tightest" {
+  fits = snug.compare(about_z(brick(40.0, each(0.0, 30.0), 0.0), 1.0), p => p, snap_angle: 2.0)
+  expect fits.tightest == :upright_box and fits.volume(:upright_box) == 0.0
+}
+
+// The least snap angle that would snap the box, to about a millionth of a degree.
+fn tilt_of(box: Cuboid) -> F64 {
+  cosine = box.axes().map(axis => axis.max_abs_component()).min() else panic("it has axes")
+  min(cosine, 1.0).acos().to_degrees()
+}
+
+pub fn expect_snapped(fit: Fit<Cuboid>, plain: Fit<Cuboid>, upright: Fit<Cuboid>, angle: F64) {
+  expect fit == plain or fit == upright
+  if tilt_of(plain.shape) < angle - 1e-5 { expect fit == upright }
+  if tilt_of(plain.shape) > angle + 1e-5 or angle == 0.0 { expect fit == plain }
+}
+
+pub type Degrees = Int where 0 <= it <= 45
+
+test "a snap swaps the whole box by its tilt, and changes nothing else but the winner" (
+  first: GridPoint,
+  rest: List<GridPoint>,
+  placement: Placement,
+  percent: u8,
+  degrees: Degrees,
+) {
+  points = placed(on_grid([first] + rest), placement)
+  tolerance = ranges(points).length() * F64(percent) / 100.0
+  plain = snug.compare(points, p => p, tolerance)
+  tilt = tilt_of(plain.tilted_box.shape)
+  for angle in [F64(degrees), tilt - 1e-4, tilt + 1e-4].filter(a => 0.0 <= a <= 45.0) {
+    fits = snug.compare(points, p => p, tolerance, angle)
+    expect_snapped(fits.tilted_box, plain.tilted_box, plain.upright_box, angle)
+    expect fits.tilted_box == snug.fit_box(points, p => p, tolerance, angle)
+    expect fits.upright_box == plain.upright_box and fits.capsule == plain.capsule
+    if fits.tilted_box == plain.tilted_box { expect fits == plain }
+    if fits.tilted_box.shape.dimensions()[2] > fits.tilted_box.rounding {
+      expect snug.Wrapper.all.all(wrapper => fits.volume(fits.tightest) <= fits.volume(wrapper))
+    }
+  }
+}
+
 // Each has a tolerance and a snap angle, and one of them is a caller's bug.
 pub const bad_options = [(-1.0, 0.0), (0.0, -1.0), (0.0, 45.5), (0.0, F64.nan())]
 
-test "a snap angle that's out of range panics, as a negative tolerance does" {
+pub fn panics(call: concurrent fn()) -> Bool {
   sim.allow_panics(1)
+  _ = tasks.isolated(() => call()) catch stop { return stop.reason == :panic }
+  false
+}
+
+test "a snap angle that's out of range panics, as a negative tolerance does" {
   (tolerance, angle) = each(bad_options)
-  expect tasks.isolated(
-    () => snug.fit_box(carton, p => p, tolerance, angle)
-  ) fails tasks.StopReport { reason: :panic, .. }
+  expect panics(() => {
+    _ = snug.fit_box(carton, p => p, tolerance, angle) catch _ {}
+  })
+
+  expect panics(() => {
+    _ = snug.compare(carton, p => p, tolerance, angle) catch _ {}
+  })
 }
