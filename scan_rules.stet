@@ -38,10 +38,11 @@ spec fn is_measured(
   positions: [Vec3<F64>],
   floor: Plane?,
   tolerance: Tolerance,
+  snap_angle: SnapAngle,
 ) -> Bool {
   opaque
   is_inside_its_wrappers(thing, positions)
-    and is_comparison_of(thing.comparison, thing.indexes, positions, tolerance)
+    and is_comparison_of(thing.comparison, thing.indexes, positions, tolerance, snap_angle)
     and stands_on(thing, positions, floor)
 }
 
@@ -100,10 +101,12 @@ spec fn is_comparison_of(
   indexes: [Int],
   positions: [Vec3<F64>],
   tolerance: Tolerance,
+  snap_angle: SnapAngle,
 ) -> Bool {
   opaque
   every own: List<Vec3<F64>> {
-    if are_picked(own, indexes, positions) and compare(own, itself, tolerance) returns alone {
+    if are_picked(own, indexes, positions)
+        and compare(own, itself, tolerance, snap_angle) returns alone {
       is_renumbered(fits, alone, indexes)
     }
   }

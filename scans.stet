@@ -30,8 +30,8 @@ pub data Thing {
   indexes: List<Int>,
   // What `compare` gives for this thing's points alone.
   comparison: Comparison,
-  // The box with one axis along up that has the smallest footprint. It needn't reach the floor.
-  // This and the parcel size are none if the scan has no floor.
+  // The box with one axis along up that has the smallest footprint, unless it has snapped upright.
+  // It needn't reach the floor. This and the parcel size are none if the scan has no floor.
   standing_box: Fit<Cuboid>?,
   parcel_size: ParcelSize?,
 }
@@ -42,6 +42,7 @@ pub data ParcelSize { length: F64, width: F64, height: F64 }
 // Finds and measures the things in a scan. Points are linked if they're no farther apart than the
 // gap. A group that links join is a thing if it has at least `fewest` positions, and the points of
 // smaller groups are strays. Points on or below the floor are set aside first, and link nothing.
+// Each box snaps by its own axes, but a standing box never does unless up is along x, y or z.
 pub fn measure_scan<T>(
   points: [T],
   position: pure fn(T) -> Vec3<F64>,
@@ -49,6 +50,7 @@ pub fn measure_scan<T>(
   fewest: Int,
   floor: Floor? = none,
   tolerance: Tolerance = 0.0,
+  snap_angle: SnapAngle = 0.0,
 ) -> Scan fails Problem | BadSetting {
   spec given = points.map(point => position(point))
 
@@ -63,13 +65,15 @@ pub fn measure_scan<T>(
   }
 
   claim if succeeds {
-    every thing in result.things { is_measured(thing, given, plane_of(floor), tolerance) }
+    every thing in result.things {
+      is_measured(thing, given, plane_of(floor), tolerance, snap_angle)
+    }
   }
 
   positions = positions_of(points, position)
   check(positions)
   if setting_at_fault(gap, fewest, floor) is some(setting) { fail setting }
-  scan_of(positions, Gap(gap), fewest, plane_of(floor), tolerance)
+  scan_of(positions, Gap(gap), fewest, plane_of(floor), tolerance, snap_angle)
 }
 
 fn setting_at_fault(gap: F64, fewest: Int, floor: Floor?) -> BadSetting? {
@@ -94,17 +98,18 @@ fn scan_of(
   fewest: Int,
   floor: Plane?,
   tolerance: Tolerance,
+  snap_angle: SnapAngle,
 ) -> Scan {
   proved require is_measurable(positions)
 
   claim succeeds and is_sorted_out(result, positions, gap, fewest, floor)
   claim succeeds
-    and every thing in result.things { is_measured(thing, positions, floor, tolerance) }
+    and every thing in result.things { is_measured(thing, positions, floor, tolerance, snap_angle) }
 
   (floor_points, raised) = split_at_floor(positions, floor)
   (large, strays) = groups.sift(positions, raised, gap, fewest)
   proof two_sides_place_each_once(large, strays, positions, floor)
-  things = large.map(group => thing_of(positions, group, floor, tolerance))
+  things = large.map(group => thing_of(positions, group, floor, tolerance, snap_angle))
   Scan { things, strays, floor_points }
 }
 
@@ -126,10 +131,18 @@ fn split_at_floor(positions: [Vec3<F64>], floor: Plane?) -> (List<Int>, List<Int
 }
 
 // The thing is surveyed by itself, so that nothing else in the scan affects its rounding.
-fn thing_of(positions: [Vec3<F64>], indexes: [Int], floor: Plane?, tolerance: Tolerance) -> Thing {
+fn thing_of(
+  positions: [Vec3<F64>],
+  indexes: [Int],
+  floor: Plane?,
+  tolerance: Tolerance,
+  snap_angle: SnapAngle,
+) -> Thing {
   proved require is_measurable(positions), indexes.size > 0, are_below(indexes, positions.size)
 
-  claim succeeds and result.indexes == indexes and is_measured(result, positions, floor, tolerance)
+  claim succeeds
+    and result.indexes == indexes
+    and is_measured(result, positions, floor, tolerance, snap_angle)
 
   own = indexes.map(index => positions[index])
   spec kept = own
@@ -137,9 +150,11 @@ fn thing_of(positions: [Vec3<F64>], indexes: [Int], floor: Plane?, tolerance: To
   survey = Survey(own, tolerance)
   prove identical(survey.positions, kept)
   prove wraps(survey.upright_box, kept) and wraps(survey.snug_box, kept)
-  alone = survey.comparison(0.0)
+  alone = survey.comparison(snap_angle)
   comparison = renumbered(alone, indexes)
-  proof survey_agrees_with_compare(comparison, survey, alone, kept, indexes, positions, tolerance)
+  proof survey_agrees_with_compare(
+    comparison, survey, alone, kept, indexes, positions, tolerance, snap_angle,
+  )
   proof renumbering_keeps_the_fit(
     comparison.upright_box.shape, survey.upright_box, kept, indexes, positions,
   )
@@ -149,21 +164,22 @@ fn thing_of(positions: [Vec3<F64>], indexes: [Int], floor: Plane?, tolerance: To
   prove every point in kept { comparison.capsule.shape.contains(point) }
   plane = floor else return Thing { indexes, comparison, standing_box: none, parcel_size: none }
 
-  box = survey.standing_box(plane)
+  box = survey.standing_box(plane, snap_angle)
   standing_box = renumbered_box(survey.box_fit(box), indexes)
   proof renumbering_keeps_the_fit(standing_box.shape, box, kept, indexes, positions)
   parcel_size = parcel_size_of(box, survey.positions, plane)
   Thing { indexes, comparison, standing_box, parcel_size }
 }
 
-fn Survey.standing_box(self, floor: Plane) -> Cuboid {
+fn Survey.standing_box(self, floor: Plane, snap_angle: SnapAngle) -> Cuboid {
   proved require wraps(@upright_box, @positions)
 
   claim wraps(result, @positions)
 
   turned = cuboid.around(@positions, @cloud.origin, footprint.best_frame(@cloud, floor.up))
   if not floor.is_square_to_axes() { return turned }
-  if is_worth_tilting(turned, @upright_box, @cloud.rounding) { turned } else { @upright_box }
+  if not is_worth_tilting(turned, @upright_box, @cloud.rounding) { return @upright_box }
+  @snapped(turned, snap_angle)
 }
 
 fn parcel_size_of(standing_box: Cuboid, positions: [Vec3<F64>], floor: Plane) -> ParcelSize {

@@ -55,18 +55,20 @@ proof fn survey_agrees_with_compare(
   indexes: [Int],
   positions: [Vec3<F64>],
   tolerance: Tolerance,
+  snap_angle: SnapAngle,
 ) {
   require are_picked(own, indexes, positions), is_renumbered(fits, alone, indexes)
   require Survey(own, tolerance) returns made and identical(made, survey)
-  require survey.comparison(0.0) returns _, identical(survey.comparison(0.0), alone)
+  require survey.comparison(snap_angle) returns _, identical(survey.comparison(snap_angle), alone)
 
-  claim is_comparison_of(fits, indexes, positions, tolerance)
+  claim is_comparison_of(fits, indexes, positions, tolerance, snap_angle)
 
   prove every other: List<Vec3<F64>> {
-    if are_picked(other, indexes, positions) and compare(other, itself, tolerance) returns again {
+    if are_picked(other, indexes, positions)
+        and compare(other, itself, tolerance, snap_angle) returns again {
       is_renumbered(fits, again, indexes)
     }
   } by {
-    prove identical(compare(other, itself, tolerance), alone)
+    prove identical(compare(other, itself, tolerance, snap_angle), alone)
   }
 }

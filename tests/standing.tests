@@ -10,9 +10,9 @@ import ./samples {
 import ./snugness { least_area }
 import ./touching { firsts_within }
 
-fn box_of(thing: Thing) -> Fit<Cuboid> { thing.standing_box else panic("there's a floor") }
+pub fn box_of(thing: Thing) -> Fit<Cuboid> { thing.standing_box else panic("there's a floor") }
 
-fn size_of(thing: Thing) -> [F64; 3] {
+pub fn size_of(thing: Thing) -> [F64; 3] {
   size = thing.parcel_size else panic("there's a floor")
   [size.length, size.width, size.height]
 }
