@@ -149,7 +149,8 @@ fn thing_of(
   prove are_picked(kept, indexes, positions) and is_measurable(kept)
   survey = Survey(own, tolerance)
   prove identical(survey.positions, kept)
-  prove wraps(survey.upright_box, kept) and wraps(survey.snug_box, kept)
+  spec fitted = survey.snapped(survey.snug_box, snap_angle)
+  prove wraps(survey.upright_box, kept) and wraps(fitted, kept)
   alone = survey.comparison(snap_angle)
   comparison = renumbered(alone, indexes)
   proof survey_agrees_with_compare(
@@ -158,9 +159,7 @@ fn thing_of(
   proof renumbering_keeps_the_fit(
     comparison.upright_box.shape, survey.upright_box, kept, indexes, positions,
   )
-  proof renumbering_keeps_the_fit(
-    comparison.tilted_box.shape, survey.snug_box, kept, indexes, positions,
-  )
+  proof renumbering_keeps_the_fit(comparison.tilted_box.shape, fitted, kept, indexes, positions)
   prove every point in kept { comparison.capsule.shape.contains(point) }
   plane = floor else return Thing { indexes, comparison, standing_box: none, parcel_size: none }
 

@@ -2,43 +2,56 @@
 
 part of snug
 
-fn comparison_has_the_boxes(points: [Vec3<F64>], tolerance: Tolerance) -> ProofOnly<Bool>
-    fails Problem {
+fn comparison_has_the_boxes(
+  points: [Vec3<F64>],
+  tolerance: Tolerance,
+  snap_angle: SnapAngle,
+) -> ProofOnly<Bool> fails Problem {
   claim if succeeds { result }
 
-  fits = compare(points, itself, tolerance)
+  fits = compare(points, itself, tolerance, snap_angle)
   upright = fit_upright_box(points, itself)
   prove identical(fits.upright_box.shape, upright)
-  tilted = fit_box(points, itself, tolerance)
+  tilted = fit_box(points, itself, tolerance, snap_angle)
   proof_only(identical(fits.upright_box.shape, upright) and identical(fits.tilted_box, tilted))
 }
 
 // So `fit_capsule` has the label of the fitted box, which it doesn't return.
-fn comparison_has_the_capsule(points: [Vec3<F64>], tolerance: Tolerance) -> ProofOnly<Bool>
-    fails Problem {
+fn comparison_has_the_capsule(
+  points: [Vec3<F64>],
+  tolerance: Tolerance,
+  snap_angle: SnapAngle,
+) -> ProofOnly<Bool> fails Problem {
   claim if succeeds { result }
 
-  (fits, fit) = (compare(points, itself, tolerance), fit_capsule(points, itself, tolerance))
+  (fits, fit) =
+    (compare(points, itself, tolerance, snap_angle), fit_capsule(points, itself, tolerance))
   proof_only(identical(fits.capsule, fit))
 }
 
 // Where both boxes have a volume, no wrapper has less than the one that's called the tightest.
-fn none_beats_the_tightest(points: [Vec3<F64>], tolerance: Tolerance) -> ProofOnly<Bool>
-    fails Problem {
+fn none_beats_the_tightest(
+  points: [Vec3<F64>],
+  tolerance: Tolerance,
+  snap_angle: SnapAngle,
+) -> ProofOnly<Bool> fails Problem {
   claim if succeeds { result }
 
-  fits = compare(points, itself, tolerance)
+  fits = compare(points, itself, tolerance, snap_angle)
   proof cloud.rounding_is_positive(fits.tilted_box.rounding, points.map(point => itself(point)))
   proof tightest_is_least(fits)
   proof_only(has_none_smaller(fits))
 }
 
 // The point that a face names is in the touching list too.
-fn faces_name_touching_points(points: [Vec3<F64>], tolerance: Tolerance) -> ProofOnly<Bool>
-    fails Problem {
+fn faces_name_touching_points(
+  points: [Vec3<F64>],
+  tolerance: Tolerance,
+  snap_angle: SnapAngle,
+) -> ProofOnly<Bool> fails Problem {
   claim if succeeds { result }
 
-  fit = fit_box(points, itself, tolerance)
+  fit = fit_box(points, itself, tolerance, snap_angle)
   proof named_points_touch(fit, points.map(point => itself(point)), tolerance)
   proof_only(every face in fit.shape.faces() { fit.touching.has(face.point) })
 }

@@ -15,19 +15,21 @@ fn box_ignores_later_repeats(
   points: [Vec3<F64>],
   others: [Vec3<F64>],
   tolerance: Tolerance,
+  snap_angle: SnapAngle,
 ) -> ProofOnly<Bool> fails Problem {
   proved require ends_in_repeats(others, points)
 
   claim succeeds and result
 
   prove is_measurable(others)
-  (fit, again) = (fit_box(points, itself, tolerance), fit_box(others, itself, tolerance))
+  fit = fit_box(points, itself, tolerance, snap_angle)
+  again = fit_box(others, itself, tolerance, snap_angle)
   spec few = positions_of(points, itself)
   spec many = positions_of(others, itself)
   spec survey = Survey(few, tolerance)
   spec other = Survey(many, tolerance)
   proof surveys_agree(few, many, tolerance)
-  proof box_fits_agree(survey, other, survey.snug_box)
+  proof box_fits_agree(survey, other, survey.snapped(survey.snug_box, snap_angle))
   proof_only(identical(fit, again))
 }
 
@@ -80,13 +82,15 @@ fn box_ignores_order(
   points: [Vec3<F64>],
   others: [Vec3<F64>],
   tolerance: Tolerance,
+  snap_angle: SnapAngle,
 ) -> ProofOnly<Bool> fails Problem {
   proved require is_measurable(points), have_same_positions(points, others)
 
   claim succeeds and result
 
   prove is_measurable(others)
-  (fit, again) = (fit_box(points, itself, tolerance), fit_box(others, itself, tolerance))
+  fit = fit_box(points, itself, tolerance, snap_angle)
+  again = fit_box(others, itself, tolerance, snap_angle)
   spec few = positions_of(points, itself)
   spec many = positions_of(others, itself)
   proof surveys_agree(few, many, tolerance)
@@ -133,6 +137,7 @@ proof fn surveys_agree(points: [Vec3<F64>], others: [Vec3<F64>], tolerance: Tole
   spec other = Survey(others, tolerance)
 
   claim identical(survey.cloud, other.cloud) and identical(survey.tolerance, other.tolerance)
+  claim survey.upright_box.coincides_with(other.upright_box)
   claim survey.snug_box.coincides_with(other.snug_box)
     and identical(survey.snug_box.size(), other.snug_box.size())
   claim if ends_in_repeats(others, points) { survey.is_continued_by(other) }
