@@ -21,7 +21,7 @@ import ./shapes/frame
 import ./shapes/ranges { is_within }
 import ./shapes/zeros { have_same_positions }
 
-part scans, scan_rules, proofs/agreement, proofs/repeats, proofs/sorting
+part scans, scan_rules, proofs/agreement, proofs/repeats, proofs/snapping, proofs/sorting
 
 pub type Capsule = capsule.Capsule
 pub type Cuboid = cuboid.Cuboid
