@@ -44,6 +44,9 @@ spec fn is_measured(
   is_inside_its_wrappers(thing, positions)
     and is_comparison_of(thing.comparison, thing.indexes, positions, tolerance, snap_angle)
     and stands_on(thing, positions, floor)
+    and if floor is some(plane) {
+      is_snapped_on(thing, positions, plane, tolerance, snap_angle)
+    }
 }
 
 // The first point at each position is in exactly one list, and no list has anything else.
@@ -145,6 +148,30 @@ spec fn stands_on(thing: Thing, positions: [Vec3<F64>], floor: Plane?) -> Bool {
     and box.layout == thing.comparison.tilted_box.layout
     and identical(box.rounding, thing.comparison.tilted_box.rounding)
     and faces_name_contacts(box.shape, thing.indexes, positions)
+}
+
+// Where up is along x, y or z, a standing box that snaps is the upright one. Any other is `plain`,
+// which is therefore the box that the thing has with no snap angle.
+spec fn is_snapped_on(
+  thing: Thing,
+  positions: [Vec3<F64>],
+  floor: Plane,
+  tolerance: Tolerance,
+  snap_angle: SnapAngle,
+) -> Bool {
+  opaque
+  fit = thing.standing_box else return false
+  every own: List<Vec3<F64>> {
+    if are_picked(own, thing.indexes, positions)
+        and Survey(own, tolerance) returns survey
+        and survey.standing_box(floor, 0.0) returns plain {
+      if floor.is_square_to_axes() and snaps(plain, snap_angle) {
+        identical(fit, thing.comparison.upright_box)
+      } else {
+        fit.shape.renumbers(plain, thing.indexes)
+      }
+    }
+  }
 }
 
 spec fn faces_name_contacts(box: Cuboid, indexes: [Int], positions: [Vec3<F64>]) -> Bool {

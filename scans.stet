@@ -167,13 +167,14 @@ fn thing_of(
   standing_box = renumbered_box(survey.box_fit(box), indexes)
   proof renumbering_keeps_the_fit(standing_box.shape, box, kept, indexes, positions)
   parcel_size = parcel_size_of(box, survey.positions, plane)
-  Thing { indexes, comparison, standing_box, parcel_size }
+  prove if identical(box, survey.upright_box) { identical(standing_box, comparison.upright_box) }
+  thing = Thing { indexes, comparison, standing_box, parcel_size }
+  proof standing_box_snaps(thing, survey, box, kept, positions, plane, tolerance, snap_angle)
+  thing
 }
 
 fn Survey.standing_box(self, floor: Plane, snap_angle: SnapAngle) -> Cuboid {
-  proved require wraps(@upright_box, @positions)
-
-  claim wraps(result, @positions)
+  claim if wraps(@upright_box, @positions) { wraps(result, @positions) }
 
   turned = cuboid.around(@positions, @cloud.origin, footprint.best_frame(@cloud, floor.up))
   if not floor.is_square_to_axes() { return turned }

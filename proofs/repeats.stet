@@ -94,6 +94,10 @@ fn box_ignores_order(
   spec few = positions_of(points, itself)
   spec many = positions_of(others, itself)
   proof surveys_agree(few, many, tolerance)
+  spec survey = Survey(few, tolerance)
+  spec other = Survey(many, tolerance)
+  prove identical(fit, survey.box_fit(survey.snapped(survey.snug_box, snap_angle)))
+  prove identical(again, other.box_fit(other.snapped(other.snug_box, snap_angle)))
   proof_only(
     fit.shape.coincides_with(again.shape)
       and fit.layout == again.layout

@@ -55,3 +55,33 @@ proof fn survey_snaps(survey: Survey, snap_angle: SnapAngle) {
 
   claim is_snap_of(survey.comparison(snap_angle), survey.comparison(0.0), snap_angle)
 }
+
+proof fn standing_box_snaps(
+  thing: Thing,
+  survey: Survey,
+  box: Cuboid,
+  own: [Vec3<F64>],
+  positions: [Vec3<F64>],
+  floor: Plane,
+  tolerance: Tolerance,
+  snap_angle: SnapAngle,
+) {
+  require are_picked(own, thing.indexes, positions)
+  require Survey(own, tolerance) returns made and identical(made, survey)
+  require survey.standing_box(floor, snap_angle) returns _,
+    identical(survey.standing_box(floor, snap_angle), box)
+  require thing.standing_box is some(fit)
+    and fit.shape.renumbers(box, thing.indexes)
+    and if identical(box, survey.upright_box) { identical(fit, thing.comparison.upright_box) }
+
+  claim is_snapped_on(thing, positions, floor, tolerance, snap_angle)
+
+  prove every other: List<Vec3<F64>> {
+    if are_picked(other, thing.indexes, positions) { identical(other, own) }
+  }
+
+  prove if survey.standing_box(floor, 0.0) returns plain {
+    is_snapped = floor.is_square_to_axes() and snaps(plain, snap_angle)
+    identical(box, if is_snapped { survey.upright_box } else { plain })
+  }
+}
