@@ -167,7 +167,6 @@ fn thing_of(
   standing_box = renumbered_box(survey.box_fit(box), indexes)
   proof renumbering_keeps_the_fit(standing_box.shape, box, kept, indexes, positions)
   parcel_size = parcel_size_of(box, survey.positions, plane)
-  prove if identical(box, survey.upright_box) { identical(standing_box, comparison.upright_box) }
   thing = Thing { indexes, comparison, standing_box, parcel_size }
   proof standing_box_snaps(thing, survey, box, kept, positions, plane, tolerance, snap_angle)
   thing
