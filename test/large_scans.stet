@@ -11,9 +11,16 @@ data WrongAnswer { scan: Text }
 const count = 1_000_000
 const level = Floor { spot: vec3(0.0, 0.0, 0.0), up: vec3(0.0, 0.0, 2.0), margin: 0.5 }
 
-fn check(name: Str, points: [Point], gap: F64, floor: Floor?, is_right: fn(Scan) -> Bool) {
+fn check(
+  name: Str,
+  points: [Point],
+  gap: F64,
+  floor: Floor?,
+  snap_angle: snug.SnapAngle = 0.0,
+  is_right: fn(Scan) -> Bool,
+) {
   start = Clock.monotonic()
-  scan = snug.measure_scan(points, point => point, gap, 10, floor)
+  scan = snug.measure_scan(points, point => point, gap, 10, floor, 0.0, snap_angle)
   elapsed = Clock.monotonic() - start
   if not is_right(scan) { fail WrongAnswer { scan: "{name}, gap {gap}" } }
   Console.print("{name}, gap {gap}: right in {elapsed}")
@@ -66,6 +73,15 @@ fn solid_cartons(edit rng: Rng) {
         and has_parcels(scan, ParcelSize { length: 40.0, width: 30.0, height: 20.0 }, 0.1)
     })
   }
+
+  // Turns of 0, 11, 22 and 33 radians are within a degree of square, and no other is within 7.
+  check("cartons that may snap", points, 2.5, level, 2.0, scan => {
+    scan.things
+        .filter(thing => thing.comparison.tightest == :upright_box)
+        .filter(thing => thing.standing_box == thing.comparison.upright_box)
+        .map(thing => thing.indexes[0])
+      == [0, 11, 22, 33]
+  })
 }
 
 // Every point is a corner of the footprint's outline.

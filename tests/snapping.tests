@@ -1,10 +1,11 @@
 // The snap angle, in fitting a box and in comparing the wrappers.
 
+import random
 import sim
 import snug { Cuboid, Fit }
 import tasks
 import vectors { vec3 }
-import ./samples { GridPoint, Placement, Point, brick, on_grid, placed, ranges }
+import ./samples { GridPoint, Placement, Point, brick, direction, on_grid, placed, ranges }
 
 pub const carton = brick(40.0, 30.0, 20.0).map(p => p + vec3(0.0, 0.0, 1.0))
 
@@ -61,6 +62,14 @@ test "even 45 degrees doesn't snap a box with an axis that's far from all of x, 
   points = about_x(about_z(carton, 54.0), 45.0)
   fit = snug.fit_box(points, p => p, snap_angle: 45.0)
   expect to_three_places(fit.shape.dimensions()) == "40.000 30.000 20.000"
+}
+
+test "noise doesn't tilt a carton that's square to the axes" {
+  var rng = random.new(each(0..10))
+  points = carton.flat_map(p => List.filled_by(5, _ => p + direction(edit rng) * 0.05))
+  upright = snug.fit_upright_box(points, p => p)
+  expect snug.fit_box(points, p => p).shape != upright
+  expect snug.fit_box(points, p => p, snap_angle: 1.0).shape == upright
 }
 
 test "a point that only touched the tilted box doesn't touch the snapped one" {
