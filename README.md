@@ -62,6 +62,27 @@ surface touches it. The shape itself doesn't change.
 A call fails if there are no points, or a coordinate is NaN, infinite or beyond 1e100, where volumes
 begin to overflow.
 
+## Snapping a box upright
+Noise can tilt the box around a crate that stands square to the axes. To get the upright box in that
+case, pass a `snap_angle` in degrees to `fit_box`, `compare` or `measure_scan`:
+
+```stet
+fit = snug.fit_box(pins, pin => vec3(pin.x, pin.y, pin.z), snap_angle: 2.0)
+```
+
+If each of the fitted box's three axes is within that angle of x, y or z, pointing either way, you get
+the upright box in its place, with the upright box's faces and touching points. Otherwise nothing
+changes, so a box is never partly straightened. An angle that misses the limit only by rounding may
+go either way.
+
+- The angle is from 0 to 45, and any other value panics. The default is 0, which snaps nothing.
+- The `layout` and the capsule don't change. A tilted card is still `:flat`, though its upright box
+  may have some thickness.
+- `tightest` is judged after the snap, so a capsule that lost to the tilted box may now win.
+- A snap goes by angles alone. Around something long or thin, it can cost many times the room.
+- All three axes count, even those that the points don't settle. A line or a drum that's nearly along
+  z doesn't snap if its box happens to be rolled about that axis.
+
 ## A whole scan
 `measure_scan` takes a raw scan, with the belt, several parcels and some specks in it, and measures
 each parcel. This is from demo/belt/main.stet:
@@ -96,9 +117,10 @@ floor it also has these, which are otherwise none:
 - `standing_box` is a `Fit<Cuboid>` with one axis along up, and the smallest footprint of any such
   box. It rests on the thing's points, so it needn't reach the floor. If up is along x, y or z, it's
   the upright box unless turning saves room. On a slope it may be larger than the upright box. It
-  never competes for `tightest`.
-- `parcel_size` has that footprint's `length` and `width`, longer first, and the `height` of the
-  highest point above the floor.
+  never competes for `tightest`. With a `snap_angle`, it snaps by its own axes if up is along x, y or
+  z, and never on any other floor.
+- `parcel_size` has the `length` and `width` of that box's footprint, after any snap and longer
+  first, and the `height` of the highest point above the floor.
 
 Points are refused with the same `Problem` as in the other calls, even those that would have been
 floor or strays. After that, the call fails with the first **BadSetting** of these:
@@ -121,15 +143,17 @@ capsules was 1% larger. Those are measurements, and not limits.
 A fit takes a few milliseconds for a small cloud, and some 50 ms for a thousand points on a
 ball. Comparing all the wrappers for a million points takes about a second and 110 MB.
 
-A standing box's footprint isn't a search of that kind: it's the smallest, apart from rounding. A
-scan of a million points with a few dozen things takes up to about 3 seconds and 190 MB, with a narrow
+A standing box's footprint isn't a search of that kind: unless it snaps, it's the smallest, apart
+from rounding.
+
+A scan of a million points with a few dozen things takes up to about 3 seconds and 190 MB, with a narrow
 gap or a wide one. It's slower if dense surfaces face each other from barely more than the gap. The
 worst that's known is 15 to 30 seconds, for a small ball inside a shell that's everywhere a millionth
 too far from it to be linked.
 
 ## What's proved
 These hold in real floating-point arithmetic. This table is for the four calls in snug.stet, which
-has their claims. Those that compare calls are in proofs/.
+has their claims. Those that compare calls are in proofs/. Both tables hold for any snap angle.
 
 | Rule | What's proved | What's only tested |
 |-|-|-|
@@ -138,10 +162,11 @@ has their claims. Those that compare calls are in proofs/.
 | Faces | Each face names the first point that's exactly level with it. The fitted box lists that point as touching. | That the upright box lists it too. |
 | No larger than upright | The fitted box is the upright box itself, or has less volume, once the upright box's sides count as at least `rounding` long. | How much a tilt has to save. |
 | Repeats | Repeats after the last point change no bit of any call's answer. Repeats anywhere, and any order, leave a box's six planes, its label and its rounding. | That those leave the capsule, the winner and the touching positions too. |
-| Labels | Every fit's label is how many sides of the fitted box are longer than the rounding and the tolerance. | That the search finds the plane or the line that the points are in, against exact arithmetic. |
+| Labels | Every fit's label is how many sides of the fitted box, before any snap, are longer than the rounding and the tolerance. | That the search finds the plane or the line that the points are in, against exact arithmetic. |
 | Touching | Each fit lists, in rising order, exactly the points whose `clearance` from its own shape is within the margin in NOTES.md, without repeats. | That `clearance` is an inside point's distance to the surface, and that a capsule's list is never empty. |
 | Rounding | It's the formula in NOTES.md. | That it's enough to cover the arithmetic. |
 | Tightest | The capsule wins exactly when it has less volume than the fitted box, and every side of that box is longer than `rounding`. Otherwise the fitted box does. If the upright box's sides are that long too, no wrapper has less volume than the winner. | The formulas for volume. |
+| Snapping | A box is exactly the upright box, or exactly the one with no snap angle. It snaps just if the angle isn't 0 and each axis leans by no more than that, as the package works it out. It then has the upright box's faces and touching list, and the label and the other wrappers stay the same. Otherwise no bit of the answer changes. | That the package's test of the three axes, which the claims share, means within that angle of x, y or z. |
 | Refusals | Points are refused for the reasons above and no others. A refusal names the first point at fault, and the right fault. | Its message. |
 | No crashes | Every call ends, and nothing in the package panics, short of running out of memory. | A million points, in test/large.stet. |
 
@@ -159,7 +184,8 @@ smallest rectangle, and random tilts and moves find nothing smaller.
 | Things and strays | Each thing has at least `fewest` positions, and each stray's group has fewer. Things are in the order given above. | |
 | Measurements | A thing's comparison is the one that `compare` gives for the points at its `indexes`, bit for bit, with indexes into the whole scan. | |
 | Inside | The point at each of a thing's `indexes` is inside all of its wrappers, including the standing box, as their `contains` judges it. | |
-| Standing | There's a standing box and a parcel size just if there's a floor. The box has the thing's label and rounding, and each face names a point of the thing that's on the box's surface. | That it's along up, has the smallest footprint, and stays upright when it should. That a face's point is on that very face. Its touching list, and the parcel size's numbers. |
+| Standing | There's a standing box and a parcel size just if there's a floor. The box has the thing's label and rounding, and each face names a point of the thing that's on the box's surface. | That it's along up, has the smallest footprint, and stays upright unless turning saves room. That a face's point is on that very face. Its touching list, and the parcel size's numbers. |
+| Snapping | Where up is along x, y or z, a standing box whose axes pass that same test is the thing's upright box, with its faces and touching list. Any other standing box is the one with no snap angle. | The test for up being along x, y or z, which the claim shares. That the parcel size follows the box. |
 | Repeats and order | Nothing, beyond what follows from the rows above. | That repeats change nothing, and that reordering moves no position to another group. |
 | Refusals | A scan is refused for the reasons above and no others, and for the first of them. | Its message. |
 | No crashes | The call ends and doesn't panic, short of running out of memory. | A million points, in test/large_scans.stet. |
@@ -171,7 +197,8 @@ mentions two loops that may not end, since it's the claims that prove that they 
 two checks. If a box's axes weren't square, you'd get the upright box and its label, and a standing
 box would be upright even on a slope. If a capsule's ends were beyond 1e104, you'd get a ball about
 the upright box's lowest corner. Neither comes with a warning. No input is known to fail either
-check, and tests look for one. A negative or NaN `tolerance` panics in the caller.
+check, and tests look for one. A negative or NaN `tolerance` panics in the caller, and so does a
+`snap_angle` that's NaN or outside 0 to 45.
 
 The prover checks the generic calls with the points that this project passes them: Ints, vectors and
 the demo's records. The laws in proofs/ are for vectors. A call only uses a point to ask for its
