@@ -57,7 +57,7 @@ demo/main.stet is a longer example.
 
 All but `fit_upright_box` take an optional `tolerance`, for points that were measured or came from F32s.
 Points whose fitted box is no thicker than that count as flat or straight, and a point that near the
-surface touches it. The shape itself doesn't change.
+surface touches it. The shape itself doesn't change. A negative or NaN tolerance panics.
 
 A call fails if there are no points, or a coordinate is NaN, infinite or beyond 1e100, where volumes
 begin to overflow.
@@ -147,48 +147,54 @@ A standing box's footprint isn't a search of that kind: unless it snaps, it's th
 from rounding.
 
 A scan of a million points with a few dozen things takes up to about 3 seconds and 190 MB, with a narrow
-gap or a wide one. It's slower if dense surfaces face each other from barely more than the gap. The
-worst that's known is 15 to 30 seconds, for a small ball inside a shell that's everywhere a millionth
-too far from it to be linked.
+gap or a wide one. Each thing takes a fit of its own, so thousands of things can take minutes. So can
+dense surfaces that face each other from barely more than the gap, such as a ring around a short rod
+that's a millionth too far from it to be linked.
 
 ## What's proved
-These hold in real floating-point arithmetic. This table is for the four calls in snug.stet, which
-has their claims. Those that compare calls are in proofs/. Both tables hold for any snap angle.
+These rules hold in floating-point arithmetic as it really runs, and for any snap angle.
+
+Four terms in the tables mean whatever the package's code says that they do: a box that's **near
+upright**, an up that's **along x, y or z**, a **floor point**, and a **link**. It's only tested that
+the code judges these as described above, such as that a floor point is at most the margin high.
+
+The first table is for `fit_box`, `fit_capsule`, `compare` and `fit_upright_box`. Their claims are in
+snug.stet and proofs/.
 
 | Rule | What's proved | What's only tested |
 |-|-|-|
 | Inside | Every point is inside every box and capsule, as its `contains` judges it. | That `contains` turns away outside points. That a capsule's distances and dimensions agree with ordinary geometry. |
-| A box's numbers | Its axes are right-handed unit vectors at right angles, to 1e-13. Rebuild it from its axes and size about its center, any corner or any face's center: it holds every point, and each face meets the point that it names. That's to within 1e-10 of the largest coordinate (or 1e-30 if that's more), for coordinates up to 1e20. | Larger coordinates, and the much tighter margin of `rounding`. The order of `dimensions()`. |
+| A box's numbers | Its axes are right-handed unit vectors at right angles, to 1e-13. Rebuild it from its axes and size about its center, any corner or any face's center: it holds every point, and each face meets the point that it names. The error is at most 1e-10 times the largest coordinate (or 1e-30 if that's more), for coordinates up to 1e20. | Larger coordinates, and the much tighter margin of `rounding`. The order of `dimensions()`. |
 | Faces | Each face names the first point that's exactly level with it. The fitted box lists that point as touching. | That the upright box lists it too. |
-| No larger than upright | The fitted box is the upright box itself, or has less volume, once the upright box's sides count as at least `rounding` long. | How much a tilt has to save. |
-| Repeats | Repeats after the last point change no bit of any call's answer. Repeats anywhere, and any order, leave a box's six planes, its label and its rounding. | That those leave the capsule, the winner and the touching positions too. |
-| Labels | Every fit's label is how many sides of the fitted box, before any snap, are longer than the rounding and the tolerance. | That the search finds the plane or the line that the points are in, against exact arithmetic. |
+| No larger than upright | The fitted box is the upright box itself, or has less volume. A side of the upright box that's shorter than `rounding` counts as that long. | How much a tilt has to save. |
+| Repeats | Repeats added at the end of the list change nothing at all. Repeats elsewhere, and reordering, don't change a box's shape, label or rounding. | That they don't change the capsule, the winner or the touching positions either. |
+| Labels | Every fit's label says how many sides of the fitted box, before any snap, are longer than the rounding and the tolerance. | That flat or straight points get a flat or straight box, and so the right label. |
 | Touching | Each fit lists, in rising order, exactly the points whose `clearance` from its own shape is within the margin in NOTES.md, without repeats. | That `clearance` is an inside point's distance to the surface, and that a capsule's list is never empty. |
 | Rounding | It's the formula in NOTES.md. | That it's enough to cover the arithmetic. |
-| Tightest | The capsule wins exactly when it has less volume than the fitted box, and every side of that box is longer than `rounding`. Otherwise the fitted box does. If the upright box's sides are that long too, no wrapper has less volume than the winner. | The formulas for volume. |
-| Snapping | A box is exactly the upright box, or exactly the one with no snap angle. It snaps just if the angle isn't 0 and each axis leans by no more than that, as the package works it out. It then has the upright box's faces and touching list, and the label and the other wrappers stay the same. Otherwise no bit of the answer changes. | That the package's test of the three axes, which the claims share, means within that angle of x, y or z. |
+| Tightest | The capsule wins exactly when it has less volume than the fitted box, and every side of that box is longer than `rounding`. Otherwise the fitted box does. Where all sides of both boxes are longer than `rounding`, no wrapper has less volume than the winner. | The formulas for volume. |
+| Snapping | A box is exactly the upright box, or exactly the one with no snap angle. It snaps exactly when the angle isn't 0 and the box is near upright. It then has the upright box's faces and touching list, and the label and the other wrappers stay the same. Otherwise nothing changes. | |
 | Refusals | Points are refused for the reasons above and no others. A refusal names the first point at fault, and the right fault. | Its message. |
-| No crashes | Every call ends, and nothing in the package panics, short of running out of memory. | A million points, in test/large.stet. |
+| No crashes | Every call ends and doesn't panic, unless memory runs out or you pass a bad `tolerance` or `snap_angle`. | That a million points can be wrapped, in test/large.stet. |
 
 That the shapes are snug is only tested, and the proofs would allow a box that never tilts. In the
 tests, bricks, capsules and whole or cut tetrahedra get their known answers, flat points get the
 smallest rectangle, and random tilts and moves find nothing smaller.
 
-`measure_scan` has its claims in scans.stet, and their terms in scan_rules.stet.
+The second table is for `measure_scan`. Its claims are in scans.stet and scan_rules.stet.
 
 | Rule | What's proved | What's only tested |
 |-|-|-|
 | One place | The first point at each position is in exactly one place: the floor, the strays or one thing. Those lists rise, and have nothing else. | |
-| Floor | The floor points are exactly those whose height, as the package works it out, is at most the margin. | That this is the height along up. |
-| Links | No link leads from a thing to a stray or another thing, and a thing can't be split without cutting a link. Floor points link nothing. | That the package's test for a link, which the claims share, means no farther apart than the gap. |
+| Floor | `floor_points` lists all of the floor points, and no others. | |
+| Links | No link leads from a thing to a stray or another thing, and a thing can't be split without cutting a link. Floor points link nothing. | |
 | Things and strays | Each thing has at least `fewest` positions, and each stray's group has fewer. Things are in the order given above. | |
 | Measurements | A thing's comparison is the one that `compare` gives for the points at its `indexes`, bit for bit, with indexes into the whole scan. | |
 | Inside | The point at each of a thing's `indexes` is inside all of its wrappers, including the standing box, as their `contains` judges it. | |
-| Standing | There's a standing box and a parcel size just if there's a floor. The box has the thing's label and rounding, and each face names a point of the thing that's on the box's surface. | That it's along up, has the smallest footprint, and stays upright unless turning saves room. That a face's point is on that very face. Its touching list, and the parcel size's numbers. |
-| Snapping | Where up is along x, y or z, a standing box whose axes pass that same test is the thing's upright box, with its faces and touching list. Any other standing box is the one with no snap angle. | The test for up being along x, y or z, which the claim shares. That the parcel size follows the box. |
+| Standing | There's a standing box and a parcel size exactly when there's a floor. The box has the thing's label and rounding, and each face names a point of the thing that's on the box's surface. | That it's along up, has the smallest footprint, and stays upright unless turning saves room. That a face's point is on that very face. The box's numbers and touching list, and the parcel size's numbers. |
+| Snapping | Where up is along x, y or z, a standing box that's near upright becomes the thing's upright box, with its faces and touching list, unless the angle is 0. Any other standing box has the shape and faces that it has with no snap angle. | That the parcel size follows the box. |
 | Repeats and order | Nothing, beyond what follows from the rows above. | That repeats change nothing, and that reordering moves no position to another group. |
 | Refusals | A scan is refused for the reasons above and no others, and for the first of them. | Its message. |
-| No crashes | The call ends and doesn't panic, short of running out of memory. | A million points, in test/large_scans.stet. |
+| No crashes | As in the first table. | That a million points can be measured, in test/large_scans.stet. |
 
 These proofs take some claims of Stet's own library on trust, as `stet prove` reports. `stet add`
 mentions two loops that may not end, since it's the claims that prove that they do.
@@ -197,8 +203,7 @@ mentions two loops that may not end, since it's the claims that prove that they 
 two checks. If a box's axes weren't square, you'd get the upright box and its label, and a standing
 box would be upright even on a slope. If a capsule's ends were beyond 1e104, you'd get a ball about
 the upright box's lowest corner. Neither comes with a warning. No input is known to fail either
-check, and tests look for one. A negative or NaN `tolerance` panics in the caller, and so does a
-`snap_angle` that's NaN or outside 0 to 45.
+check, and tests look for one.
 
 The prover checks the generic calls with the points that this project passes them: Ints, vectors and
 the demo's records. The laws in proofs/ are for vectors. A call only uses a point to ask for its
