@@ -39,3 +39,43 @@ These break no rule, but could hurt a user. Times are from a busy machine with f
 One thin cloud's box was 13% larger at one tilt than at another, a little over the 10% that README
 measured, and one flat ring's rectangle was 0.003% larger than the smallest. NOTES.md already settles
 that there's no bound.
+
+## 2027-01-08, of 9df77ce
+**No bug found.** This second review looked where the first didn't: at capsules, at the winner, and at
+the gaps that NOTES.md names. I called the package from separate programs.
+
+### What I tried
+- 3,400 shapes of 17 kinds (hammers, bent pipes, tables, cones) and 30,000 small whole-number clouds,
+  against a box search and a capsule search of my own. No capsule was over 1% larger than mine. For the
+  boxes, see 1 below. The 30,000 all had the label that exact arithmetic gives.
+- 336 known capsules, from a ball to 1e12 times as long as its radius, and 150 clouds scaled from 1e-97
+  up to 1e100. Also regular solids at 300 tilts each, and cartons at map coordinates.
+- 15,000 cards, discs, ribbons and rods, rounded to F32 or to between 3 and 15 places, with a tolerance.
+- 12,000 things on a floor, with up along each axis either way or on a slope, and the floor's spot far
+  off. The parcel sizes agreed with the standing boxes, and with the known heights.
+- In a new project: mesh indexes, lines of text and a `unique` type as points, the extreme values of
+  `fewest`, an infinite tolerance, 16 tasks at once, and `stet prove`.
+- 13 inputs of a million points, such as nested pipes and shells, and stacked sheets just over a gap
+  apart. Ten took under 4 s. Two with coordinates near 1e-310 took 4 and 8 s. A million things of one
+  point each took 17 s and 1 GB.
+
+### For the owner to decide
+These break no rule, but could hurt a user. The first review's five questions are still open.
+
+1. **A regular octahedron's box is 12.5% larger than it need be.** The six points (±1, 0, 0), (0, ±1, 0)
+   and (0, 0, ±1) get 1.633 by 1.414 by 1.155, a volume of 2.667. A cube of side 4/3 along (1, 2, 2),
+   (2, 1, -2) and (-2, 2, -1) holds them in 2.370, and the package finds it at 271 of 300 random tilts.
+   NOTES.md gives no bound, but this simple solid is past the worst case that README measured, of 10%.
+   It was the worst that I found. Of 27,491 whole-number solids, 107 got a box over 1% larger than mine.
+2. **A right-angled triangle has two sizes, and noise picks one.** Take the prism with corners (0, 0),
+   (40, 0) and (0, 30), and z of 1 or 21. Its footprints of 40 by 30 and 50 by 24 tie. In 200 scans with
+   noise of 0.01, the parcel was 40 by 30 in 83, and 50 by 24 in 117, though it stood square to the axes
+   and the snap angle was 2. With no noise, a turn of 1 degree about z snaps its fitted box, and one of
+   -1 gives 50 by 24 by 20, which doesn't snap. A length limit or a price could go either way. Should a
+   tie or a near tie go to the shorter box, or to the one that's nearer upright?
+3. **The same tie decides a label.** A bar 100 long, whose ends are right-angled triangles with legs of
+   4, fits in a slab 2.83 thick. With a tolerance of 3, it was flat at 102 of 200 tilts, and solid at the
+   rest. NOTES.md says that a tolerance goes by the fitted box. Should it go by the thinnest slab?
+4. **A box seldom contains all of its own corners.** For 198 of 200 tilted bricks, one of `corners()`
+   was outside by a rounding error. README warns of it, and its remedy, `clearance(point) >= -rounding`,
+   held for all 12,000 standing boxes. Should there be a call that allows for the rounding?
