@@ -3,7 +3,7 @@
 import snug { Floor, Thing }
 import vectors { vec3 }
 import ./floors { level }
-import ./samples { Point }
+import ./samples { Point, Step, rounding_of, tilted }
 import ./snapping { about_x, about_z, sides_of, to_three_places }
 import ./standing { box_of, size_of }
 
@@ -46,4 +46,89 @@ test "the shortest of three footprints wins, on a level floor or a slope" {
 test "a footprint that's really smaller wins, though it's longer" {
   thing = parcel(prism([(0.0, 0.0), (40.0, 0.0), (-1.0, 30.0)]))
   expect to_three_places(size_of(thing)) == "50.804 23.620 21.000"
+}
+
+test "it wins however little it saves, once that's more than rounding" {
+  (overhang, shift) = each((1e-3, 1e8), (1e-6, 1e5), (1e-9, 0.0))
+  points = about_z(prism([(0.0, 0.0), (40.0, 0.0), (-overhang, 30.0)]), each(0.0, 1.0, 30.0, 143.0))
+  expect (size_of(parcel(points.map(p => p + vec3(shift, 0.0, 0.0))))[0] - 50.0).abs() < 1e-3
+}
+
+data Corner { x: Step, y: Step }
+
+// A footprint in whole numbers, so that ties are exact. Its real sides are these, divided by the
+// square root of `scale`.
+data Exact { length: Int, width: Int, scale: Int }
+
+fn extent(corners: [Corner], x: Int, y: Int) -> Int {
+  levels = corners.map(corner => corner.x * x + corner.y * y).sorted()
+  levels[levels.size - 1] - levels[0]
+}
+
+fn footprint_along(corners: [Corner], x: Int, y: Int) -> Exact {
+  (one, other) = (extent(corners, x, y), extent(corners, -y, x))
+  Exact { length: max(one, other), width: min(one, other), scale: x * x + y * y }
+}
+
+fn Exact.beats(self, other: Exact) -> Bool {
+  (@length * @width * other.scale, @length * @length * other.scale)
+    < (other.length * other.width * @scale, other.length * other.length * @scale)
+}
+
+// The shortest of the smallest footprints, by trying a side along every pair of corners.
+fn best_footprint(corners: [Corner]) -> Exact {
+  var best = footprint_along(corners, 1, 0)
+  for a in corners {
+    for b in corners.filter(corner => corner != a) {
+      rival = footprint_along(corners, b.x - a.x, b.y - a.y)
+      if rival.beats(best) { best = rival }
+    }
+  }
+
+  best
+}
+
+type Acute = Int where 1 <= it <= 89
+
+// A parcel is turned about up, moved and scaled, and then it's tilted together with its floor. The
+// distance and the scale are powers of ten.
+data Stance {
+  quarter_turns: Int where 0 <= it <= 3,
+  degrees: Acute?,
+  distance: Int where 0 <= it <= 8,
+  scale: Int where -80 <= it <= 80,
+  slope: u8?,
+}
+
+fn expect_best_footprint(corners: [Corner], stance: Stance) {
+  (far, unit) = ((10.0).pow(F64(stance.distance)), (10.0).pow(F64(stance.scale)))
+  standing = prism(corners.map(corner => (F64(corner.x), F64(corner.y))))
+  var points = standing.map(p => p + vec3(0.3, -0.7, 0.0) * far), up = level.up
+  points =
+    about_z(points, F64(90 * stance.quarter_turns + (stance.degrees else 0))).map(p => p * unit)
+  if stance.slope is some(seed) { (points, up) = (tilted(points, seed), tilted([up], seed)[0]) }
+
+  floor = Floor { ..level, up, margin: 0.0 }
+  [thing] = snug.measure_scan(points, p => p, 1e101, 1, floor).things else panic("not one")
+  ([length, width, _], best) = (size_of(thing), best_footprint(corners))
+  for (found, wanted) in [(length, best.length), (width, best.width)] {
+    expect (found - F64(wanted) / F64(best.scale).sqrt() * unit).abs() <= 10.0 * rounding_of(points)
+  }
+
+  if stance.degrees is none and stance.slope is none {
+    is_upright = box_of(thing) == thing.comparison.upright_box
+    expect is_upright == not best.beats(footprint_along(corners, 1, 0))
+  }
+}
+
+test "a parcel gets the shortest of its smallest footprints, and is upright if that's as good" (
+  triangle: [Corner; 3],
+  others: List<Corner>,
+  stance: Stance,
+) {
+  for count in [0, 2, others.size] {
+    corners = triangle.list() + others.first_items(count)
+    expect_best_footprint(corners, stance)
+    expect_best_footprint(corners, Stance { ..stance, degrees: none, slope: none })
+  }
 }
