@@ -18,6 +18,8 @@ None.
 10. Reordering a scan's points moves no position to another group.
 11. With no snap angle, or one of 0, nothing snaps, and the option changes no answer.
 12. A box that I get is exactly the upright box, or exactly the box that I'd get with no snap angle.
+13. Of the smallest footprints, I get the shortest, wherever my parcel stands and however it's turned
+    about up, unless its box snaps.
 
 ## Other rules
 - Of points at the same position, only the first is named, even as touching. 0 and -0 are the same
@@ -41,7 +43,7 @@ None.
 - A point touches a shape if it's within the rounding, the tolerance, or a millionth of the shape's
   thickness, which is a box's shortest side or a capsule's diameter. Every point of a flat cloud
   touches its fitted box, unless that has snapped.
-- A box stays upright unless tilting saves more than one part in 10^12, or leaves it with fewer
+- A fitted box stays upright unless tilting saves more than one part in 10^12, or leaves it with fewer
   sides that are longer than the rounding.
 - A box's axes are right-handed, and ordered to be as near to x, y and z as they can.
 - The tolerance doesn't affect which wrapper is the tightest. A negative or NaN one is a caller's
@@ -50,8 +52,9 @@ None.
 - A refusal names the first point at fault. One that has both faults is called not finite.
 - The tolerance widens neither a scan's gap nor its floor's margin.
 - A floor's margin may be 0, and any gap that's finite and above zero will do, however large or small.
-- Where up is along x, y or z, a standing box turns by the same rule as a fitted box tilts.
+- A footprint ties with the smallest if it's larger by no more than one part in 10^12, or than the
+  rounding times the smallest's length. Lengths tie within one part in 10^12, or the rounding.
 - A standing box's axes are ordered like any box's, so the one along up may be any of the three, and
   may point down.
-- Where footprints of different shapes tie for the smallest, as a triangle's can, the positions alone
-  decide which is given.
+- Where turned footprints tie in both area and length, as a regular hexagon's do, rounding decides
+  which way the standing box faces, and so whether it snaps.

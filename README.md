@@ -116,11 +116,19 @@ A **Thing** has its `indexes`, and the `comparison` that `compare` gives for its
 floor it also has these, which are otherwise none:
 - `standing_box` is a `Fit<Cuboid>` with one axis along up, and the smallest footprint of any such
   box. It rests on the thing's points, so it needn't reach the floor. If up is along x, y or z, it's
-  the upright box unless turning saves room. On a slope it may be larger than the upright box. It
-  never competes for `tightest`. With a `snap_angle`, it snaps by its own axes if up is along x, y or
-  z, and never on any other floor.
+  the upright box unless turning makes the footprint smaller, or as small and shorter. On a slope it
+  may be larger than the upright box. It never competes for `tightest`. With a `snap_angle`, it then
+  snaps by its own axes if up is along x, y or z, and never on any other floor.
 - `parcel_size` has the `length` and `width` of that box's footprint, after any snap and longer
   first, and the `height` of the highest point above the floor.
+
+Where footprints tie for the smallest area, apart from rounding, the standing box takes the shortest,
+on any floor. So a wedge that fits both 40 by 30 and 50 by 24 measures 40 by 30, wherever it stands
+and however it's turned. That rule has limits:
+- A footprint that's really smaller still wins, however long it is. So **noise can break a tie either
+  way,** and a `tolerance` doesn't prevent that.
+- It's for standing boxes alone. A fitted box may be any of those that tie in volume, which can change
+  a label under a tolerance. A triangular bar may be `:flat` at one tilt and `:solid` at another.
 
 Points are refused with the same `Problem` as in the other calls, even those that would have been
 floor or strays. After that, the call fails with the first **BadSetting** of these:
@@ -190,7 +198,7 @@ The second table is for `measure_scan`. Its claims are in scans.stet and scan_ru
 | Things and strays | Each thing has at least `fewest` positions, and each stray's group has fewer. Things are in the order given above. | |
 | Measurements | A thing's comparison is the one that `compare` gives for the points at its `indexes`, bit for bit, with indexes into the whole scan. | |
 | Inside | The point at each of a thing's `indexes` is inside all of its wrappers, including the standing box, as their `contains` judges it. | |
-| Standing | There's a standing box and a parcel size exactly when there's a floor. The box has the thing's label and rounding, and each face names a point of the thing that's on the box's surface. | That it's along up, has the smallest footprint, and stays upright unless turning saves room. That a face's point is on that very face. The box's numbers and touching list, and the parcel size's numbers. |
+| Standing | There's a standing box and a parcel size exactly when there's a floor. The box has the thing's label and rounding, and each face names a point of the thing that's on the box's surface. | That it's along up, has the shortest of the smallest footprints, and stays upright if that's as good. That a face's point is on that very face. The box's numbers and touching list, and the parcel size's numbers. |
 | Snapping | Where up is along x, y or z, a standing box that's near upright becomes the thing's upright box, with its faces and touching list, unless the angle is 0. Any other standing box has the shape and faces that it has with no snap angle. | That the parcel size follows the box. |
 | Repeats and order | Nothing, beyond what follows from the rows above. | That repeats change nothing, and that reordering moves no position to another group. |
 | Refusals | A scan is refused for the reasons above and no others, and for the first of them. | Its message. |

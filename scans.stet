@@ -30,8 +30,9 @@ pub data Thing {
   indexes: List<Int>,
   // What `compare` gives for this thing's points alone.
   comparison: Comparison,
-  // The box with one axis along up that has the smallest footprint, unless it has snapped upright.
-  // It needn't reach the floor. This and the parcel size are none if the scan has no floor.
+  // The box with one axis along up that has the smallest footprint, and the shortest if several
+  // tie, unless it has snapped upright. It needn't reach the floor. This and the parcel size are
+  // none if the scan has no floor.
   standing_box: Fit<Cuboid>?,
   parcel_size: ParcelSize?,
 }
@@ -175,10 +176,8 @@ fn thing_of(
 fn Survey.standing_box(self, floor: Plane, snap_angle: SnapAngle) -> Cuboid {
   claim if wraps(@upright_box, @positions) { wraps(result, @positions) }
 
-  turned = cuboid.around(@positions, @cloud.origin, footprint.best_frame(@cloud, floor.up))
-  if not floor.is_square_to_axes() { return turned }
-  if not is_worth_tilting(turned, @upright_box, @cloud.rounding) { return @upright_box }
-  @snapped(turned, snap_angle)
+  box = cuboid.around(@positions, @cloud.origin, footprint.best_frame(@cloud, floor))
+  if floor.is_square_to_axes() { @snapped(box, snap_angle) } else { box }
 }
 
 fn parcel_size_of(standing_box: Cuboid, positions: [Vec3<F64>], floor: Plane) -> ParcelSize {

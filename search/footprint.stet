@@ -4,16 +4,17 @@
 // outline may then have a million corners, which is too many for `outline.best_direction`.
 
 import vectors { vec2 }
+import ../shapes/floor as floors { Plane }
 import ../shapes/frame { Frame, Vector }
 import ./cloud { Cloud }
 import ./outline { Point }
 
 // As in boxes.stet, the search only proposes. No cloud is known whose proposal is turned down, and
 // tests/standing.tests would see one as a box that isn't along up.
-pub fn best_frame(cloud: Cloud, up: Vector) -> Frame {
+pub fn best_frame(cloud: Cloud, floor: Plane) -> Frame {
   claim frame.is_square(result)
 
-  proposed = propose(cloud, up)
+  proposed = propose(cloud, floor)
   if frame.is_square(proposed) { proposed } else { frame.upright }
 }
 
@@ -21,23 +22,51 @@ pub fn best_frame(cloud: Cloud, up: Vector) -> Frame {
 // apart. Otherwise a product of two differences could round to zero, and a corner be lost.
 const grain = vec2(1e-100, 1e-100)
 
-fn propose(cloud: Cloud, up: Vector) -> Frame {
-  [_, u, v] = frame.along(up, Vector.zero())
-  side = best_side(cloud.offsets.map(point => vec2(u.dot(point), v.dot(point)) + grain))
-  frame.nearest_upright(frame.along(up, u * side.x + v * side.y))
+// Areas or lengths tie if they're this close, as a share of their size, or if moving a side by the
+// cloud's rounding would make up the difference.
+const resolution = 1e-12
+
+// On a level floor, this is a side of the upright box.
+const unturned = vec2(1.0, 0.0)
+
+fn propose(cloud: Cloud, floor: Plane) -> Frame {
+  [_, u, v] = frame.along(floor.up, Vector.zero())
+  hull = Hull(cloud.offsets.map(point => vec2(u.dot(point), v.dot(point)) + grain))
+  is_level = floor.is_square_to_axes()
+  side = best_side(hull, is_level, cloud.rounding)
+  if is_level and side == unturned { return frame.upright }
+  frame.nearest_upright(frame.along(floor.up, u * side.x + v * side.y))
 }
 
-// Returns a unit vector along one side of the rectangle of least area, which lies on an edge.
-fn best_side(take points: List<Point>) -> Point {
-  hull = Hull(points)
-  var best = vec2(1.0, 0.0), least_area = F64.infinity()
-  for edge in hull.edges {
-    side = edge.normalize() else continue
-    area = hull.width(side) * hull.width(side.perpendicular())
-    if area < least_area { (best, least_area) = (side, area) }
-  }
+// Returns a unit vector along one side of the shortest of the rectangles of least area, which all
+// lie on edges. If lengths tie too, the upright box wins on a level floor, and otherwise the least
+// area.
+fn best_side(hull: Hull, is_level: Bool, rounding: F64) -> Point {
+  if hull.edges.is_empty() { return unturned }
 
-  best
+  var tied = hull.edges.filter_map(edge => hull.footprint(try edge.normalize()))
+  if is_level { tied.push(hull.footprint(unturned)) }
+
+  smallest = tied.min_by(footprint => footprint.area) else return unturned
+  most_area = smallest.area + max(smallest.area * resolution, smallest.length * rounding)
+  tied.retain(footprint => footprint.area <= most_area)
+
+  shortest = tied.min_by(footprint => footprint.length) else return unturned
+  most_length = shortest.length + max(shortest.length * resolution, rounding)
+  tied.retain(footprint => footprint.length <= most_length)
+
+  if is_level and tied.any(footprint => footprint.side == unturned) { return unturned }
+  tied.min_by(footprint => footprint.area)?.side else unturned
+}
+
+// A rectangle around a hull. `side` is a unit vector along either side, and `length` is the longer.
+data Footprint { side: Point, length: F64, area: F64 }
+
+fn Hull.footprint(self, side: Point) -> Footprint {
+  require not @edges.is_empty()
+
+  (along, across) = (@width(side), @width(side.perpendicular()))
+  Footprint { side, length: max(along, across), area: along * across }
 }
 
 // A convex hull, counterclockwise from its leftmost corner. Edge i leaves corner i, and the upper
