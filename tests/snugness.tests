@@ -91,6 +91,28 @@ test "however its corners are cut and however it lies, its box is no larger than
   expect snug.fit_box(tilted(points, tilt), p => p).shape.volume() < 1.0 + 1e-9
 }
 
+const octahedron = [
+  vec3(1.0, 0.0, 0.0),
+  vec3(-1.0, 0.0, 0.0),
+  vec3(0.0, 1.0, 0.0),
+  vec3(0.0, -1.0, 0.0),
+  vec3(0.0, 0.0, 1.0),
+  vec3(0.0, 0.0, -1.0),
+]
+
+fn expect_cube(points: [Point], side: F64) {
+  fits = snug.compare(points, p => p)
+  expect fits.tilted_box.shape.size().all(found => (found / side - 1.0).abs() < 1e-9)
+  expect fits.tightest == :tilted_box
+}
+
+// Each face of that cube lies along an edge. A box that lies on a face is 12.5% larger.
+test "a regular octahedron gets its cube, along the axes or at any of 300 tilts" {
+  expect_cube(octahedron, 4.0 / 3.0)
+  expect_cube(octahedron.map(p => p * 10.0 + vec3(100.0, -50.0, 7.0)), 40.0 / 3.0)
+  for seed in 0..300 { expect_cube(tilted(octahedron, seed), 4.0 / 3.0) }
+}
+
 // The crowd would mislead a fit that only went by the spread.
 test "a brick is found around a crowd of points along its diagonal" {
   var rng = random.new(7)
