@@ -144,9 +144,9 @@ floor or strays. After that, the call fails with the first **BadSetting** of the
 ## How snug, and how fast
 Boxes start from the coordinate axes, the directions of greatest spread and frames made from extreme
 points, and are refined by turning. A capsule is refined by moving its ends. That's a search, so
-**a smaller wrapper may exist.** On 16,000 small clouds and simple solids, the box was within 0.1% of
-the best of 60 random starts 99% of the time, and the worst was 10% larger. The worst of 8,500
-capsules was 1% larger. Those are measurements, and not limits.
+**a smaller wrapper may exist.** On 60,000 small clouds and simple solids, the box was within 0.1% of
+the best of 60 random starts 99.6% of the time, and the worst was 3.4% larger. The worst of their
+capsules was 1.9% larger than the best of 30 random starts. Those are measurements, and not limits.
 
 A fit takes a few milliseconds for a small cloud, and some 50 ms for a thousand points on a
 ball. Comparing all the wrappers for a million points takes about a second and 110 MB.
@@ -185,8 +185,8 @@ snug.stet and proofs/.
 | No crashes | Every call ends and doesn't panic, unless memory runs out or you pass a bad `tolerance` or `snap_angle`. | That a million points can be wrapped, in test/large.stet. |
 
 That the shapes are snug is only tested, and the proofs would allow a box that never tilts. In the
-tests, bricks, capsules and whole or cut tetrahedra get their known answers, flat points get the
-smallest rectangle, and random tilts and moves find nothing smaller.
+tests, bricks, capsules, whole or cut tetrahedra, octahedra and other symmetric solids get their known
+answers, flat points get the smallest rectangle, and random tilts and moves find nothing smaller.
 
 The second table is for `measure_scan`. Its claims are in scans.stet and scan_rules.stet.
 

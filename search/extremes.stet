@@ -4,8 +4,9 @@
 import ../shapes/frame { Frame, Vector }
 
 // A large triangle and the farthest point on either side of it make two tetrahedra. This returns a
-// frame for each edge of their seven faces, and for each of their six pairs of opposite edges. For
-// flat or straight points, the first frame lies in their plane or along their line.
+// frame for each edge of their seven faces, one for each of their six pairs of opposite edges, and
+// four that lie on none of those. For flat or straight points, the first frame lies in their plane
+// or along their line.
 pub fn frames(points: [Vector]) -> List<Frame> {
   require not points.is_empty()
 
@@ -22,7 +23,7 @@ pub fn frames(points: [Vector]) -> List<Frame> {
     }
   }
 
-  found
+  found + askew_from(frame.along(b - a, c - a))
 }
 
 // Returns a frame along each edge of the triangle, in its plane.
@@ -34,6 +35,14 @@ fn on_face(a: Vector, b: Vector, c: Vector) -> List<Frame> {
 // axis across both comes first, so that the first spin keeps the box on them.
 fn between_edges(edge: Vector, opposite: Vector) -> Frame {
   frame.along(edge.cross(opposite), edge)
+}
+
+// On a symmetric solid such as an octahedron, the frames on faces are all alike, and may all lead
+// to the same wrong box. These are about as far from the given frame as a box can turn: 60 degrees
+// about each of its diagonals.
+fn askew_from(axes: Frame) -> List<Frame> {
+  [u, v, w] = axes
+  [u + v + w, u + v - w, u - v + w, u - v - w].map(diagonal => frame.turned(axes, diagonal / 3.0))
 }
 
 // Returns two points that are at least half as far apart as any two.
