@@ -5,7 +5,7 @@ pub module
 must not panic
 must terminate
 
-import vectors { Vec3, vec3 }
+import vectors { Axis, Vec3, vec3 }
 import ./grouping/gap { Gap }
 import ./grouping/groups
 import ./search/boxes
@@ -21,7 +21,7 @@ import ./shapes/frame
 import ./shapes/ranges { is_within }
 import ./shapes/zeros { have_same_positions }
 
-part scans, scan_rules, proofs/agreement, proofs/repeats, proofs/snapping, proofs/sorting
+part scans, scan_rules, proofs/agreement, proofs/leveling, proofs/repeats, proofs/snapping, proofs/sorting
 
 pub type Capsule = capsule.Capsule
 pub type Cuboid = cuboid.Cuboid

@@ -3,7 +3,7 @@
 import snug { Floor, Scan }
 import vectors { vec3 }
 import ./floors { level }
-import ./samples { Point }
+import ./samples { GridPoint, Point, on_grid }
 import ./snapping { about_z, carton, to_three_places }
 import ./standing { box_of, size_of }
 
@@ -27,4 +27,40 @@ test "a slight slope is still a slope" {
   [thing] = scan_with(vec3(0.0, 1e-9, 1.0), about_z(carton, 1.0), 2.0).things else panic("not one")
   expect box_of(thing) != thing.comparison.upright_box
   expect to_three_places(size_of(thing)) == "40.000 30.000 21.000"
+}
+
+// One of up's small numbers, in tenths of the limit.
+type Lean = Int where -10 <= it <= 10
+
+// An up along any axis, pointing either way. Its length is a power of two.
+data Up { axis: Int where 0 <= it <= 2, is_forward: Bool, length: Int where -900 <= it <= 900 }
+
+fn Up.leaning(self, one: F64, other: F64) -> Point {
+  var up = vec3(if @is_forward { 1.0 } else { -1.0 }, one, other) * (1.0).ldexp(@length)
+  for _ in 0..@axis { up = vec3(up.z, up.x, up.y) }
+  up
+}
+
+// Many of the points are exactly at the margin, where the least lean would lift them off the floor.
+test "any up within the limit of an axis gives that axis's whole answer" (
+  first: GridPoint,
+  rest: List<GridPoint>,
+  up: Up,
+  one: Lean,
+  other: Lean,
+) {
+  points = on_grid([first] + rest)
+  exact = Floor { spot: Point.zero(), up: up.leaning(0.0, 0.0), margin: 1.0 }
+  near = Floor { ..exact, up: up.leaning(F64(one) / 10.0 * 1e-14, F64(other) / 10.0 * 1e-14) }
+  expect snug.measure_scan(points, p => p, 4.0, 1, near, 0.0, 20.0)
+    == snug.measure_scan(points, p => p, 4.0, 1, exact, 0.0, 20.0)
+}
+
+test "any up past the limit is a slope, and is used as it's given" (up: Up, small: Lean) {
+  (past, within) = (each(1.01e-14, -1.01e-14, 1e-9, 1.0), F64(small) * 1e-15)
+  toward = each(up.leaning(past, within), up.leaning(within, past))
+  unit = (toward * (1.0).ldexp(-up.length)).normalize() else panic("up isn't zero")
+  points = carton.map(p => p + up.leaning(0.0, 0.0) * (100.0).ldexp(-up.length))
+  [thing] = scan_with(toward, points, 45.0).things else panic("not one")
+  expect box_of(thing).shape.axes().any(axis => axis.cross(unit).length() < 1e-15)
 }
