@@ -20,6 +20,8 @@ None.
 12. A box that I get is exactly the upright box, or exactly the box that I'd get with no snap angle.
 13. Of the smallest footprints, I get the shortest, wherever my parcel stands and however it's turned
     about up, unless its box snaps.
+14. An up whose other two numbers are each no more than 1e-14 times the third in size gives exactly
+    that axis's answer.
 
 ## Other rules
 - Of points at the same position, only the first is named, even as touching. 0 and -0 are the same

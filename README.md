@@ -112,6 +112,11 @@ Every index is into the whole scan, in faces and touching lists too. Lists of in
 only the first point at each position. A distance or a height that misses its limit only by rounding
 may go either way, but the order of the points never decides it.
 
+If two of `up`'s three numbers are each no more than 1e-14 times the third in size, it counts as along
+x, y or z. The whole answer is then the one for an up that's exactly along that axis, pointing the
+same way, so (0, 6e-17, 1) from a quarter turn is level. An up that misses this limit only by rounding
+may go either way. Any other up is a slope.
+
 A **Thing** has its `indexes`, and the `comparison` that `compare` gives for its points alone. With a
 floor it also has these, which are otherwise none:
 - `standing_box` is a `Fit<Cuboid>` with one axis along up, and the smallest footprint of any such
@@ -163,8 +168,9 @@ that's a millionth too far from it to be linked.
 These rules hold in floating-point arithmetic as it really runs, and for any snap angle.
 
 Four terms in the tables mean whatever the package's code says that they do: a box that's **near
-upright**, an up that's **along x, y or z**, a **floor point**, and a **link**. It's only tested that
-the code judges these as described above, such as that a floor point is at most the margin high.
+upright**, an up that's **along x, y or z**, a **floor point**, and a **link**. Apart from the row on
+level floors, it's only tested that the code judges these as described above, such as that a floor
+point is at most the margin high.
 
 The first table is for `fit_box`, `fit_capsule`, `compare` and `fit_upright_box`. Their claims are in
 snug.stet and proofs/.
@@ -188,12 +194,14 @@ That the shapes are snug is only tested, and the proofs would allow a box that n
 tests, bricks, capsules, whole or cut tetrahedra, octahedra and other symmetric solids get their known
 answers, flat points get the smallest rectangle, and random tilts and moves find nothing smaller.
 
-The second table is for `measure_scan`. Its claims are in scans.stet and scan_rules.stet.
+The second table is for `measure_scan`. Its claims are in scans.stet, scan_rules.stet and
+proofs/leveling.stet.
 
 | Rule | What's proved | What's only tested |
 |-|-|-|
 | One place | The first point at each position is in exactly one place: the floor, the strays or one thing. Those lists rise, and have nothing else. | |
 | Floor | `floor_points` lists all of the floor points, and no others. | |
+| Level floors | Any two ups that are within the limit of one axis, pointing the same way, give the same scan, bit for bit. Such an up counts as along x, y or z, and is replaced by the axis itself. | That any other up is a slope. |
 | Links | No link leads from a thing to a stray or another thing, and a thing can't be split without cutting a link. Floor points link nothing. | |
 | Things and strays | Each thing has at least `fewest` positions, and each stray's group has fewer. Things are in the order given above. | |
 | Measurements | A thing's comparison is the one that `compare` gives for the points at its `indexes`, bit for bit, with indexes into the whole scan. | |

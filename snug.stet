@@ -21,7 +21,13 @@ import ./shapes/frame
 import ./shapes/ranges { is_within }
 import ./shapes/zeros { have_same_positions }
 
-part scans, scan_rules, proofs/agreement, proofs/leveling, proofs/repeats, proofs/snapping, proofs/sorting
+part scans
+part scan_rules
+part proofs/agreement
+part proofs/leveling
+part proofs/repeats
+part proofs/snapping
+part proofs/sorting
 
 pub type Capsule = capsule.Capsule
 pub type Cuboid = cuboid.Cuboid

@@ -12,8 +12,8 @@ spec fn is_nearly_along(up: Vec3<F64>, axis: Axis, is_forward: Bool) -> Bool {
 
   up.is_finite()
     and (if is_forward { third > 0.0 } else { third < 0.0 })
-    and one.abs() * 1e14 <= third.abs()
-    and other.abs() * 1e14 <= third.abs()
+    and one.abs() / third.abs() <= 1e-14
+    and other.abs() / third.abs() <= 1e-14
 }
 
 // Either up may be exactly along the axis, and of any length.
@@ -53,4 +53,21 @@ proof fn floor_is_level(floor: Floor, axis: Axis, is_forward: Bool) {
   }
 
   claim plane_of(floor) is some(plane) and identical(plane.up, along) and plane.is_square_to_axes()
+
+  // No earlier axis is taken, since two numbers can't each be a small share of the other.
+  one_ratio_is_large(floor.up.x, floor.up.y)
+  one_ratio_is_large(floor.up.x, floor.up.z)
+  one_ratio_is_large(floor.up.y, floor.up.z)
+}
+
+proof fn one_ratio_is_large(one: F64, other: F64) {
+  require one.is_finite(), other.is_finite()
+
+  spec a = one.abs()
+  spec b = other.abs()
+
+  claim not (a / b <= 1e-14 and b / a <= 1e-14)
+
+  prove if 0.0 < b <= a { 1.0 == b / b <= a / b }
+  prove if 0.0 < a <= b { 1.0 == a / a <= b / a }
 }
