@@ -38,19 +38,13 @@ fn propose(cloud: Cloud, floor: Plane) -> Frame {
   frame.nearest_upright(frame.along(floor.up, u * side.x + v * side.y))
 }
 
-// Returns a unit vector along one side of the shortest of the rectangles of least area, which all
-// lie on edges. If lengths tie too, the upright box wins on a level floor, and otherwise the least
-// area.
+// A rectangle around a hull. `side` is a unit vector along either side, and `length` is the longer.
+data Footprint { side: Point, length: F64, area: F64 }
+
+// Returns a unit vector along one side of the shortest of the smallest footprints. If lengths tie
+// too, the upright box wins on a level floor, and otherwise the least area does.
 fn best_side(hull: Hull, is_level: Bool, rounding: F64) -> Point {
-  if hull.edges.is_empty() { return unturned }
-
-  var tied = hull.edges.filter_map(edge => hull.footprint(try edge.normalize()))
-  if is_level { tied.push(hull.footprint(unturned)) }
-
-  smallest = tied.min_by(footprint => footprint.area) else return unturned
-  most_area = smallest.area + max(smallest.area * resolution, smallest.length * rounding)
-  tied.retain(footprint => footprint.area <= most_area)
-
+  var tied = smallest_footprints(hull, is_level, rounding)
   shortest = tied.min_by(footprint => footprint.length) else return unturned
   most_length = shortest.length + max(shortest.length * resolution, rounding)
   tied.retain(footprint => footprint.length <= most_length)
@@ -59,8 +53,22 @@ fn best_side(hull: Hull, is_level: Bool, rounding: F64) -> Point {
   tied.min_by(footprint => footprint.area)?.side else unturned
 }
 
-// A rectangle around a hull. `side` is a unit vector along either side, and `length` is the longer.
-data Footprint { side: Point, length: F64, area: F64 }
+// Returns those that tie for the least area. Each lies on an edge, or is the upright box's.
+fn smallest_footprints(hull: Hull, is_level: Bool, rounding: F64) -> List<Footprint> {
+  if hull.edges.is_empty() { return [] }
+
+  var tied = List<Footprint>(), most_area = F64.infinity()
+  if is_level { tied.push(hull.footprint(unturned)) }
+  for edge in hull.edges {
+    footprint = hull.footprint(edge.normalize() else continue)
+    slack = max(footprint.area * resolution, footprint.length * rounding)
+    most_area = min(most_area, footprint.area + slack)
+    if footprint.area <= most_area { tied.push(footprint) }
+  }
+
+  tied.retain(footprint => footprint.area <= most_area)
+  tied
+}
 
 fn Hull.footprint(self, side: Point) -> Footprint {
   require not @edges.is_empty()
