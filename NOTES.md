@@ -1,7 +1,9 @@
 # Notes
 
 ## Open questions
-None.
+1. Where turned footprints tie in both area and length, should the one that's nearest upright win?
+   Today rounding decides. A regular hexagon that's turned 1 degree, with a snap angle of 2, snaps at
+   40 of 100 places along the belt, so its size still changes there. Rule 13 allows that.
 
 ## Rules that must always hold
 1. Every one of my points is inside the box or the capsule that I get.

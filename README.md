@@ -132,6 +132,8 @@ on any floor. So a wedge that fits both 40 by 30 and 50 by 24 measures 40 by 30,
 and however it's turned. That rule has limits:
 - A footprint that's really smaller still wins, however long it is. So **noise can break a tie either
   way,** and a `tolerance` doesn't prevent that.
+- If turned footprints tie in length too, as a regular hexagon's do, the box may face any of those
+  ways. Its size is the same, but it may snap at one place and not at another.
 - It's for standing boxes alone. A fitted box may be any of those that tie in volume, which can change
   a label under a tolerance. A triangular bar may be `:flat` at one tilt and `:solid` at another.
 

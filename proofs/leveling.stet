@@ -33,6 +33,8 @@ fn ups_near_an_axis_agree(
   claim if succeeds { result }
 
   other = Floor { ..floor, up }
+
+  // Both floors become the same plane, and a scan sees nothing else of them.
   proof floor_is_level(floor, axis, is_forward)
   proof floor_is_level(other, axis, is_forward)
   prove identical(plane_of(floor), plane_of(other))
