@@ -1,4 +1,4 @@
-// Compares the touching lists and the labels with NOTES.md's rules, applied one point at a time.
+// Compares the touching lists with NOTES.md's rule and the labels with README.md's, point by point.
 
 import snug { Layout }
 import vectors { vec3 }
