@@ -1,22 +1,7 @@
 import snug { BadSetting, Floor, Problem, Scan }
 import vectors { vec3 }
-import ./samples { Point }
-
-pub const level = Floor { spot: vec3(0.0, 0.0, 0.0), up: vec3(0.0, 0.0, 2.0), margin: 0.5 }
-
-// Two lids seen from above, and two points of the belt between them.
-pub const lids: List<Point> = [
-  vec3(12.0, 0.0, 2.0),
-  vec3(14.0, 0.0, 2.0),
-  vec3(14.0, 1.0, 2.0),
-  vec3(12.0, 1.0, 2.0),
-  vec3(8.0, 1.0, 0.5),
-  vec3(8.0, 2.0, -3.0),
-  vec3(0.0, 0.0, 3.0),
-  vec3(4.0, 3.0, 3.0),
-  vec3(2.5, 5.0, 3.0),
-  vec3(-1.5, 2.0, 3.0),
-]
+import ./helpers { level }
+import ./samples { lids }
 
 test "floor points link nothing" {
   scan = snug.measure_scan(lids, p => p, gap: 6.0, fewest: 4, floor: level)

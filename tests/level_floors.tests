@@ -2,10 +2,8 @@
 
 import snug { Floor, Scan }
 import vectors { vec3 }
-import ./floors { level }
-import ./samples { GridPoint, Point, on_grid }
-import ./snapping { about_z, carton, to_three_places }
-import ./standing { box_of, size_of }
+import ./helpers { box_of, level, size_of, to_three_places }
+import ./samples { GridPoint, Point, about_z, carton, on_grid }
 
 fn scan_with(up: Point, points: [Point], snap_angle: snug.SnapAngle) -> Scan {
   snug.measure_scan(points, p => p, 60.0, 4, Floor { ..level, up }, 0.0, snap_angle)

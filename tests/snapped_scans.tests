@@ -2,12 +2,10 @@
 
 import snug { Floor, Thing }
 import vectors { vec3 }
-import ./floors { level }
-import ./samples { GridPoint, Point, on_grid }
-import ./snapping {
-  Degrees, about_x, about_z, bad_options, carton, expect_snapped, panics, sides_of, to_three_places,
+import ./helpers {
+  bad_options, box_of, expect_snapped, level, panics, sides_of, size_of, to_three_places,
 }
-import ./standing { box_of, size_of }
+import ./samples { Degrees, GridPoint, Point, about_x, about_z, carton, on_grid }
 
 const belt = Floor { ..level, up: vec3(0.0, 0.0, 1.0) }
 

@@ -1,26 +1,13 @@
 // The snap angle, in fitting a box and in comparing the wrappers.
 
 import random
-import sim
-import snug { Cuboid, Fit }
-import tasks
+import snug
 import vectors { vec3 }
-import ./samples { GridPoint, Placement, Point, brick, direction, on_grid, placed, ranges }
-
-pub const carton = brick(40.0, 30.0, 20.0).map(p => p + vec3(0.0, 0.0, 1.0))
-
-pub fn about_z(points: [Point], degrees: F64) -> List<Point> {
-  (cos, sin) = (degrees.to_radians().cos(), degrees.to_radians().sin())
-  points.map(p => vec3(p.x * cos - p.y * sin, p.x * sin + p.y * cos, p.z))
+import ./helpers { bad_options, expect_snapped, panics, sides_of, tilt_of, to_three_places }
+import ./samples {
+  Degrees, GridPoint, Placement, about_x, about_z, brick, carton, direction, on_grid, placed,
+  ranges,
 }
-
-pub fn about_x(points: [Point], degrees: F64) -> List<Point> {
-  about_z(points.map(p => vec3(p.y, p.z, p.x)), degrees).map(p => vec3(p.z, p.x, p.y))
-}
-
-pub fn to_three_places(sides: [F64]) -> Text { sides.map(side => side.to_fixed(3)).join(" ") }
-
-pub fn sides_of(fit: Fit<Cuboid>) -> Text { to_three_places(fit.shape.size()) }
 
 test "a carton that's nearly upright gets the upright box, whichever axes it's near" {
   (degrees, sides) = each(
@@ -99,20 +86,6 @@ test "a snapped box that still has no volume is the tightest" {
   expect fits.tightest == :upright_box and fits.volume(:upright_box) == 0.0
 }
 
-// The least snap angle that would snap the box, to about a millionth of a degree.
-fn tilt_of(box: Cuboid) -> F64 {
-  cosine = box.axes().map(axis => axis.max_abs_component()).min() else panic("it has axes")
-  min(cosine, 1.0).acos().to_degrees()
-}
-
-pub fn expect_snapped(fit: Fit<Cuboid>, plain: Fit<Cuboid>, upright: Fit<Cuboid>, angle: F64) {
-  expect fit == plain or fit == upright
-  if tilt_of(plain.shape) < angle - 1e-5 { expect fit == upright }
-  if tilt_of(plain.shape) > angle + 1e-5 or angle == 0.0 { expect fit == plain }
-}
-
-pub type Degrees = Int where 0 <= it <= 45
-
 test "a snap swaps the whole box by its tilt, and changes nothing else but the winner" (
   first: GridPoint,
   rest: List<GridPoint>,
@@ -134,15 +107,6 @@ test "a snap swaps the whole box by its tilt, and changes nothing else but the w
       expect snug.Wrapper.all.all(wrapper => fits.volume(fits.tightest) <= fits.volume(wrapper))
     }
   }
-}
-
-// Each has a tolerance and a snap angle, and one of them is a caller's bug.
-pub const bad_options = [(-1.0, 0.0), (0.0, -1.0), (0.0, 45.5), (0.0, F64.nan())]
-
-pub fn panics(call: concurrent fn()) -> Bool {
-  sim.allow_panics(1)
-  _ = tasks.isolated(() => call()) catch stop { return stop.reason == :panic }
-  false
 }
 
 test "a snap angle that's out of range panics, as a negative tolerance does" {

@@ -4,29 +4,8 @@
 import random
 import snug
 import vectors { vec3 }
+import ./model { least_area, width }
 import ./samples { GridPoint, Point, Twin, brick, direction, on_grid, tilted }
-
-fn width(points: [Point], axis: Point) -> F64 {
-  var low = F64.infinity(), high = -F64.infinity()
-  for point in points {
-    (low, high) = (min(low, axis.dot(point)), max(high, axis.dot(point)))
-  }
-
-  high - low
-}
-
-// Tries a side along every pair of points, which have to be in the plane z = 0.
-pub fn least_area(points: [Point]) -> F64 {
-  var least = F64.infinity()
-  for i, a in points {
-    for b in points[..i] {
-      side = (b - a).normalize() else continue
-      least = min(least, width(points, side) * width(points, vec3(-side.y, side.x, 0.0)))
-    }
-  }
-
-  least
-}
 
 test "flat points get the smallest rectangle" {
   seed = each(0..12)

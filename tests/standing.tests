@@ -1,20 +1,12 @@
 // Standing boxes and parcel sizes.
 
 import random
-import snug { Cuboid, Fit, Floor, Thing }
+import snug { Floor, Thing }
 import vectors { vec3 }
-import ./floors { level, lids }
+import ./helpers { box_of, level, size_of }
+import ./model { firsts_within, least_area }
 import ./samples {
-  GridPoint, Placement, Point, brick, on_grid, placed, polygon, ranges, rounding_of, tilted,
-}
-import ./snugness { least_area }
-import ./touching { firsts_within }
-
-pub fn box_of(thing: Thing) -> Fit<Cuboid> { thing.standing_box else panic("there's a floor") }
-
-pub fn size_of(thing: Thing) -> [F64; 3] {
-  size = thing.parcel_size else panic("there's a floor")
-  [size.length, size.width, size.height]
+  GridPoint, Placement, Point, brick, lids, on_grid, placed, polygon, ranges, rounding_of, tilted,
 }
 
 fn is_near(found: [F64; 3], wanted: [F64; 3]) -> Bool {

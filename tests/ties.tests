@@ -2,10 +2,8 @@
 
 import snug { Floor, Thing }
 import vectors { vec3 }
-import ./floors { level }
-import ./samples { Point, Step, rounding_of, tilted }
-import ./snapping { about_x, about_z, sides_of, to_three_places }
-import ./standing { box_of, size_of }
+import ./helpers { box_of, level, sides_of, size_of, to_three_places }
+import ./samples { Point, Step, about_x, about_z, rounding_of, tilted }
 
 fn prism(corners: [(F64, F64)]) -> List<Point> {
   corners.flat_map(((x, y)) => [vec3(x, y, 1.0), vec3(x, y, 21.0)])

@@ -2,18 +2,8 @@
 
 import snug { Layout }
 import vectors { vec3 }
-import ./samples {
-  GridPoint, Placement, Point, brick, on_grid, pill, placed, ranges, rounding_of, tilted,
-}
-
-pub fn firsts_within(points: [Point], margin: F64, clearance: fn(Point) -> F64) -> List<Int> {
-  var indexes = List<Int>()
-  for index, point in points {
-    if clearance(point) <= margin and not points[..index].has(point) { indexes.push(index) }
-  }
-
-  indexes
-}
+import ./model { firsts_within }
+import ./samples { GridPoint, Placement, brick, on_grid, pill, placed, ranges, rounding_of, tilted }
 
 type Percent = Int where 0 <= it <= 60
 
