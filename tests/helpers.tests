@@ -2,11 +2,30 @@
 // in model.tests. No other test file is imported.
 
 import sim
-import snug { Cuboid, Fit, Floor, Thing }
+import snug { Cuboid, Fit, Floor, Scan, SnapAngle, Thing, Tolerance }
 import tasks
 import vectors { vec3 }
+import ./samples { Point }
 
-pub const level = Floor { spot: vec3(0.0, 0.0, 0.0), up: vec3(0.0, 0.0, 2.0), margin: 0.5 }
+pub const level = Floor { spot: vec3(0.0, 0.0, 0.0), up: vec3(0.0, 0.0, 1.0), margin: 0.5 }
+
+// The default gap is wide enough to link any two corners of the sample carton.
+pub fn scan_with(
+  points: [Point],
+  floor: Floor? = level,
+  gap: F64 = 60.0,
+  fewest: Int = 4,
+  tolerance: Tolerance = 0.0,
+  snap_angle: SnapAngle = 0.0,
+) -> Scan {
+  snug.measure_scan(points, p => p, gap, fewest, floor, tolerance, snap_angle)
+}
+
+// The scan has to be one thing and nothing else.
+pub fn only_thing(scan: Scan) -> Thing {
+  expect scan.things.size == 1 and scan.strays.is_empty() and scan.floor_points.is_empty()
+  scan.things[0]
+}
 
 pub fn box_of(thing: Thing) -> Fit<Cuboid> { thing.standing_box else panic("there's a floor") }
 

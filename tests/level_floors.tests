@@ -1,28 +1,25 @@
 // An up that misses x, y or z only by rounding.
 
-import snug { Floor, Scan }
+import snug { Floor }
 import vectors { vec3 }
-import ./helpers { box_of, level, size_of, to_three_places }
+import ./helpers { box_of, level, only_thing, scan_with, size_of, to_three_places }
 import ./samples { GridPoint, Point, about_z, carton, on_grid }
-
-fn scan_with(up: Point, points: [Point], snap_angle: snug.SnapAngle) -> Scan {
-  snug.measure_scan(points, p => p, 60.0, 4, Floor { ..level, up }, 0.0, snap_angle)
-}
 
 test "a floor that's level but for rounding gives the level floor's answer" {
   up = each(vec3(0.0, 6e-17, 1.0), vec3(-2e-13, 1e-13, 1000.0))
   (degrees, snap_angle, size) =
     each((1.0, 2.0, "40.517 30.694 21.000"), (0.0, 0.0, "40.000 30.000 21.000"))
   points = about_z(carton, degrees)
-  scan = scan_with(up, points, snap_angle)
-  [thing] = scan.things else panic("not one")
+  scan = scan_with(points, Floor { ..level, up }, snap_angle: snap_angle)
+  thing = only_thing(scan)
   expect to_three_places(size_of(thing)) == size
   expect box_of(thing) == thing.comparison.upright_box
-  expect scan == scan_with(vec3(0.0, 0.0, 1.0), points, snap_angle)
+  expect scan == scan_with(points, level, snap_angle: snap_angle)
 }
 
 test "a slight slope is still a slope" {
-  [thing] = scan_with(vec3(0.0, 1e-9, 1.0), about_z(carton, 1.0), 2.0).things else panic("not one")
+  slope = Floor { ..level, up: vec3(0.0, 1e-9, 1.0) }
+  thing = only_thing(scan_with(about_z(carton, 1.0), slope, snap_angle: 2.0))
   expect box_of(thing) != thing.comparison.upright_box
   expect to_three_places(size_of(thing)) == "40.000 30.000 21.000"
 }
@@ -59,6 +56,6 @@ test "any up past the limit is a slope, and is used as it's given" (up: Up, smal
   toward = each(up.leaning(past, within), up.leaning(within, past))
   unit = (toward * (1.0).ldexp(-up.length)).normalize() else panic("up isn't zero")
   points = carton.map(p => p + up.leaning(0.0, 0.0) * (100.0).ldexp(-up.length))
-  [thing] = scan_with(toward, points, 45.0).things else panic("not one")
+  thing = only_thing(scan_with(points, Floor { ..level, up: toward }, snap_angle: 45.0))
   expect box_of(thing).shape.axes().any(axis => axis.cross(unit).length() < 1e-15)
 }

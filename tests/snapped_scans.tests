@@ -1,35 +1,31 @@
 // The snap angle, in measuring a scan.
 
-import snug { Floor, Thing }
+import snug { Floor }
 import vectors { vec3 }
 import ./helpers {
-  bad_options, box_of, expect_snapped, level, panics, sides_of, size_of, to_three_places,
+  bad_options, box_of, expect_snapped, level, only_thing, panics, scan_with, sides_of, size_of,
+  to_three_places,
 }
-import ./samples { Degrees, GridPoint, Point, about_x, about_z, carton, on_grid }
-
-const belt = Floor { ..level, up: vec3(0.0, 0.0, 1.0) }
-
-fn things_in(points: [Point], floor: Floor?, snap_angle: snug.SnapAngle) -> List<Thing> {
-  snug.measure_scan(points, p => p, 45.0, 4, floor, 0.0, snap_angle).things
-}
+import ./samples { Degrees, GridPoint, about_x, about_z, carton, on_grid }
 
 test "each thing in a scan is judged by itself" {
   points = about_z(carton, 1.0) + about_z(carton, 10.0).map(p => p + vec3(200.0, 0.0, 0.0))
-  [first, second] = things_in(points, belt, 2.0) else panic("not two")
+  [first, second] = scan_with(points, gap: 45.0, snap_angle: 2.0).things else panic("not two")
   upright = first.comparison.upright_box
   expect first.comparison.tilted_box == upright and box_of(first) == upright
   expect to_three_places(size_of(first)) == "40.517 30.694 21.000"
 
-  expect second == snug.measure_scan(points, p => p, 45.0, 4, belt).things[1]
+  expect second == snug.measure_scan(points, p => p, 45.0, 4, level).things[1]
   expect to_three_places(size_of(second)) == "40.000 30.000 21.000"
 
-  expect things_in(points, none, 2.0).map(thing => thing.comparison)
+  expect scan_with(points, floor: none, gap: 45.0, snap_angle: 2.0).things
+      .map(thing => thing.comparison)
     == [first.comparison, second.comparison]
 }
 
 test "on a slope, the fitted box snaps and the standing box doesn't" {
-  ramp = Floor { ..belt, up: about_x([belt.up], 1.0)[0] }
-  [thing] = things_in(about_x(carton, 1.0), ramp, 2.0) else panic("not one")
+  ramp = Floor { ..level, up: about_x([level.up], 1.0)[0] }
+  thing = only_thing(scan_with(about_x(carton, 1.0), ramp, gap: 45.0, snap_angle: 2.0))
   expect thing.comparison.tilted_box == thing.comparison.upright_box
   expect sides_of(thing.comparison.tilted_box) == "40.000 30.344 20.521"
   expect (box_of(thing).shape.axes()[2] - ramp.up).length() < 1e-15
@@ -39,20 +35,21 @@ test "on a slope, the fitted box snaps and the standing box doesn't" {
 
 test "a standing box snaps with up along any axis, pointing either way" {
   sign = each(1.0, -1.0)
-  var points = about_z(carton, 1.0).map(p => p * sign), up = belt.up * (3.0 * sign)
+  var points = about_z(carton, 1.0).map(p => p * sign), up = level.up * (3.0 * sign)
   for _ in 0..each(0..3) {
     points = points.map(p => vec3(p.y, p.z, p.x))
     up = vec3(up.y, up.z, up.x)
   }
 
-  [thing] = things_in(points, Floor { ..belt, up }, 2.0) else panic("not one")
+  thing = only_thing(scan_with(points, Floor { ..level, up }, gap: 45.0, snap_angle: 2.0))
   expect box_of(thing) == thing.comparison.upright_box
   expect to_three_places(size_of(thing)) == "40.517 30.694 21.000"
 }
 
 test "a standing box snaps by its own axes, though the fitted box leans too far" {
   points = about_z(about_x(carton, 10.0), 1.0)
-  (thing, plain) = (things_in(points, belt, 2.0)[0], things_in(points, belt, 0.0)[0])
+  thing = only_thing(scan_with(points, gap: 45.0, snap_angle: 2.0))
+  plain = only_thing(scan_with(points, gap: 45.0))
   expect thing.comparison == plain.comparison and thing.comparison.tightest == :tilted_box
   expect box_of(thing) == thing.comparison.upright_box and box_of(thing) != box_of(plain)
 }
@@ -88,6 +85,6 @@ test "a snap angle regroups nothing, and leaves each box upright or just as it w
 test "a scan's snap angle that's out of range panics, even if there's nothing to snap" {
   (tolerance, angle) = each(bad_options)
   expect panics(() => {
-    _ = snug.measure_scan(carton, p => p, 1.0, 4, belt, tolerance, angle) catch _ {}
+    _ = snug.measure_scan(carton, p => p, 1.0, 4, level, tolerance, angle) catch _ {}
   })
 }

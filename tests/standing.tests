@@ -1,9 +1,9 @@
 // Standing boxes and parcel sizes.
 
 import random
-import snug { Floor, Thing }
+import snug { Floor }
 import vectors { vec3 }
-import ./helpers { box_of, level, size_of }
+import ./helpers { box_of, level, only_thing, scan_with, size_of }
 import ./model { firsts_within, least_area }
 import ./samples {
   GridPoint, Placement, Point, brick, lids, on_grid, placed, polygon, ranges, rounding_of, tilted,
@@ -11,12 +11,6 @@ import ./samples {
 
 fn is_near(found: [F64; 3], wanted: [F64; 3]) -> Bool {
   [0, 1, 2].all(i => (found[i] - wanted[i]).abs() < 1e-12)
-}
-
-fn only_thing(points: [Point], floor: Floor, tolerance: snug.Tolerance = 0.0) -> Thing {
-  scan = snug.measure_scan(points, p => p, 1e101, 1, floor, tolerance)
-  expect scan.things.size == 1 and scan.floor_points.is_empty()
-  scan.things[0]
 }
 
 test "a lid that's seen from above gets its height from the floor" {
@@ -33,7 +27,7 @@ test "a wedge stands up, though its tightest box leans" {
     vec3(x, 0.0, z),
     vec3(x, 30.0, z),
   ])
-  [thing] = snug.measure_scan(wedge, p => p, 45.0, 4, level).things else panic("not one")
+  thing = only_thing(scan_with(wedge, gap: 45.0))
   expect box_of(thing).layout == :solid and box_of(thing).shape.size() == [50.0, 30.0, 15.0]
   expect size_of(thing) == [50.0, 30.0, 16.0]
   expect thing.comparison.tightest == :tilted_box
@@ -45,15 +39,16 @@ test "a carton stands on a ramp" {
   end = [vec3(0.0, 3.0, 4.0), vec3(0.0, 7.0, 1.0), vec3(0.0, 6.0, 8.0), vec3(0.0, 10.0, 5.0)]
   points = end + end.map(p => p + vec3(7.0, 0.0, 0.0)) + [vec3(0.0, -8.0, 5.0)]
   scan = snug.measure_scan(points, p => p, 8.0, 4, ramp)
-  [thing] = scan.things else panic("not one")
-  expect scan.floor_points == [8] and box_of(thing).touching == [0, 1, 2, 3, 4, 5, 6, 7]
+  expect scan.things.size == 1 and scan.floor_points == [8]
+  thing = scan.things[0]
+  expect box_of(thing).touching == [0, 1, 2, 3, 4, 5, 6, 7]
   expect is_near(box_of(thing).shape.dimensions(), [7.0, 5.0, 5.0])
   expect is_near(size_of(thing), [7.0, 5.0, 10.0])
 }
 
 test "on a slope, the standing box may be larger than the upright one" {
   ramp = Floor { spot: vec3(0.0, 0.0, -5.0), up: vec3(0.0, 3.0, 4.0), margin: 0.0 }
-  thing = only_thing(brick(1.0, 5.0, 5.0), ramp)
+  thing = only_thing(scan_with(brick(1.0, 5.0, 5.0), ramp, gap: 1e101, fewest: 1))
   expect is_near(box_of(thing).shape.size(), [1.0, 7.0, 7.0])
   expect thing.comparison.tightest == :upright_box
 }
@@ -69,7 +64,7 @@ test "with up along any axis, a turn that saves no room isn't taken" {
     up = vec3(up.y, up.z, up.x)
   }
 
-  thing = only_thing(points, Floor { ..level, up })
+  thing = only_thing(scan_with(points, Floor { ..level, up }, gap: 1e101, fewest: 1))
   expect box_of(thing) == thing.comparison.upright_box
   expect size_of(thing)[..2] == [max(a, b), min(a, b)]
 }
@@ -84,7 +79,7 @@ fn expect_standing(points: [Point], toward: Point, tolerance: snug.Tolerance = 0
   (rounding, diagonal) = (rounding_of(points), ranges(points).length())
   up = toward.normalize() else panic("up isn't zero")
   floor = Floor { spot: points[0] - up * (diagonal + 9.0 * rounding), up: toward, margin: 0.0 }
-  thing = only_thing(points, floor, tolerance)
+  thing = only_thing(scan_with(points, floor, gap: 1e101, fewest: 1, tolerance: tolerance))
   (fit, [length, width, height]) = (box_of(thing), size_of(thing))
   box = fit.shape
 

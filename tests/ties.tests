@@ -1,8 +1,8 @@
 // Standing boxes whose footprints tie for the smallest area, as a triangle's often do.
 
-import snug { Floor, Thing }
+import snug { Floor }
 import vectors { vec3 }
-import ./helpers { box_of, level, sides_of, size_of, to_three_places }
+import ./helpers { box_of, level, only_thing, scan_with, sides_of, size_of, to_three_places }
 import ./samples { Point, Step, about_x, about_z, rounding_of, tilted }
 
 fn prism(corners: [(F64, F64)]) -> List<Point> {
@@ -11,23 +11,18 @@ fn prism(corners: [(F64, F64)]) -> List<Point> {
 
 const wedge = prism([(0.0, 0.0), (40.0, 0.0), (0.0, 30.0)])
 
-fn parcel(points: [Point], floor: Floor = level, snap_angle: snug.SnapAngle = 0.0) -> Thing {
-  scan = snug.measure_scan(points, p => p, 60.0, 4, floor, 0.0, snap_angle)
-  expect scan.things.size == 1
-  scan.things[0]
-}
-
 test "a wedge has one size, however it's turned and wherever it is on the belt" {
   shift = vec3(each(0.0, 50.0, 1000.0), 0.0, 0.0)
   for degrees in 0..360 {
-    thing = parcel(about_z(wedge, F64(degrees)).map(p => p + shift))
+    thing = only_thing(scan_with(about_z(wedge, F64(degrees)).map(p => p + shift)))
     expect to_three_places(size_of(thing)) == "40.000 30.000 21.000"
     if degrees == 0 { expect box_of(thing) == thing.comparison.upright_box }
   }
 }
 
 test "a shorter footprint wins a tie against the upright box, but only for the standing box" {
-  thing = parcel(prism([(0.0, 0.0), (50.0, 0.0), (32.0, 24.0)]), snap_angle: each(0.0, 2.0))
+  points = prism([(0.0, 0.0), (50.0, 0.0), (32.0, 24.0)])
+  thing = only_thing(scan_with(points, snap_angle: each(0.0, 2.0)))
   expect to_three_places(size_of(thing)) == "40.000 30.000 21.000"
   expect box_of(thing).shape.axes() != thing.comparison.upright_box.shape.axes()
   expect sides_of(thing.comparison.upright_box) == "50.000 24.000 20.000"
@@ -37,19 +32,21 @@ test "a shorter footprint wins a tie against the upright box, but only for the s
 test "the shortest of three footprints wins, on a level floor or a slope" {
   degrees = each(0.0, 20.0)
   points = about_x(prism([(0.0, 0.0), (14.0, 0.0), (5.0, 12.0)]), degrees)
-  thing = parcel(points, Floor { ..level, up: about_x([level.up], degrees)[0] })
+  floor = Floor { ..level, up: about_x([level.up * 2.0], degrees)[0] }
+  thing = only_thing(scan_with(points, floor))
   expect to_three_places(size_of(thing)) == "13.000 12.923 21.000"
 }
 
 test "a footprint that's really smaller wins, though it's longer" {
-  thing = parcel(prism([(0.0, 0.0), (40.0, 0.0), (-1.0, 30.0)]))
+  thing = only_thing(scan_with(prism([(0.0, 0.0), (40.0, 0.0), (-1.0, 30.0)])))
   expect to_three_places(size_of(thing)) == "50.804 23.620 21.000"
 }
 
 test "it wins however little it saves, once that's more than rounding" {
   (overhang, shift) = each((1e-3, 1e8), (1e-6, 1e5), (1e-9, 0.0))
   points = about_z(prism([(0.0, 0.0), (40.0, 0.0), (-overhang, 30.0)]), each(0.0, 1.0, 30.0, 143.0))
-  expect (size_of(parcel(points.map(p => p + vec3(shift, 0.0, 0.0))))[0] - 50.0).abs() < 1e-3
+  thing = only_thing(scan_with(points.map(p => p + vec3(shift, 0.0, 0.0))))
+  expect (size_of(thing)[0] - 50.0).abs() < 1e-3
 }
 
 data Corner { x: Step, y: Step }
@@ -101,13 +98,13 @@ data Stance {
 fn expect_best_footprint(corners: [Corner], stance: Stance) {
   (far, unit) = ((10.0).pow(F64(stance.distance)), (10.0).pow(F64(stance.scale)))
   standing = prism(corners.map(corner => (F64(corner.x), F64(corner.y))))
-  var points = standing.map(p => p + vec3(0.3, -0.7, 0.0) * far), up = level.up
+  var points = standing.map(p => p + vec3(0.3, -0.7, 0.0) * far), up = level.up * 2.0
   points =
     about_z(points, F64(90 * stance.quarter_turns + (stance.degrees else 0))).map(p => p * unit)
   if stance.slope is some(seed) { (points, up) = (tilted(points, seed), tilted([up], seed)[0]) }
 
   floor = Floor { ..level, up, margin: 0.0 }
-  [thing] = snug.measure_scan(points, p => p, 1e101, 1, floor).things else panic("not one")
+  thing = only_thing(scan_with(points, floor, gap: 1e101, fewest: 1))
   ([length, width, _], best) = (size_of(thing), best_footprint(corners))
   for (found, wanted) in [(length, best.length), (width, best.width)] {
     expect (found - F64(wanted) / F64(best.scale).sqrt() * unit).abs() <= 10.0 * rounding_of(points)
