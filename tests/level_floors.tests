@@ -3,7 +3,7 @@
 import snug { Floor }
 import vectors { vec3 }
 import ./helpers { box_of, level, only_thing, scan_with, size_of, to_three_places }
-import ./samples { GridPoint, Point, about_z, carton, on_grid }
+import ./samples { GridPoint, Point, about_z, carton, cycled, on_grid }
 
 test "a floor that's level but for rounding gives the level floor's answer" {
   up = each(vec3(0.0, 6e-17, 1.0), vec3(-2e-13, 1e-13, 1000.0))
@@ -31,9 +31,7 @@ type Lean = Int where -10 <= it <= 10
 data Up { axis: Int where 0 <= it <= 2, is_forward: Bool, length: Int where -900 <= it <= 900 }
 
 fn Up.leaning(self, one: F64, other: F64) -> Point {
-  var up = vec3(if @is_forward { 1.0 } else { -1.0 }, one, other) * (1.0).ldexp(@length)
-  for _ in 0..@axis { up = vec3(up.z, up.x, up.y) }
-  up
+  cycled(vec3(if @is_forward { 1.0 } else { -1.0 }, one, other) * (1.0).ldexp(@length), @axis)
 }
 
 // Many of the points are exactly at the margin, where the least lean would lift them off the floor.

@@ -1,6 +1,6 @@
 import snug { Problem }
 import vectors { vec3 }
-import ./samples { Point }
+import ./samples { Point, cycled }
 
 // How each of the four calls refuses the points, or none if it doesn't.
 fn refusals(points: [Point]) -> [Problem?; 4] {
@@ -12,9 +12,7 @@ fn refusals(points: [Point]) -> [Problem?; 4] {
   found
 }
 
-fn on_axis(axis: Int, value: F64) -> Point {
-  [vec3(value, 0.0, 0.0), vec3(0.0, value, 0.0), vec3(0.0, 0.0, value)][axis]
-}
+fn on_axis(axis: Int, value: F64) -> Point { cycled(vec3(value, 0.0, 0.0), axis) }
 
 test "every call names the first point at fault, whatever is wrong with later ones" {
   (axis, sign) = (each(0..3), each(1.0, -1.0))

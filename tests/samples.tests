@@ -51,6 +51,22 @@ pub fn tilted(points: [Point], seed: Int) -> List<Point> {
 
 fn mirrored(point: Point, normal: Point) -> Point { point - normal * (2.0 * normal.dot(point)) }
 
+pub type Degrees = Int where 0 <= it <= 45
+
+pub fn about_z(points: [Point], degrees: F64) -> List<Point> {
+  (cos, sin) = (degrees.to_radians().cos(), degrees.to_radians().sin())
+  points.map(p => vec3(p.x * cos - p.y * sin, p.x * sin + p.y * cos, p.z))
+}
+
+pub fn about_x(points: [Point], degrees: F64) -> List<Point> {
+  about_z(points.map(p => cycled(p, 2)), degrees).map(p => cycled(p, 1))
+}
+
+// Each step moves x to y, y to z and z to x. It's a turn that's free of rounding.
+pub fn cycled(point: Point, steps: Int) -> Point {
+  [point, vec3(point.z, point.x, point.y), vec3(point.y, point.z, point.x)][steps % 3]
+}
+
 pub fn direction(edit rng: Rng) -> Point {
   vec3(rng.normal(), rng.normal(), rng.normal()).normalize() else panic("three zeros in a row")
 }
@@ -58,6 +74,32 @@ pub fn direction(edit rng: Rng) -> Point {
 pub fn brick(length: F64, width: F64, height: F64) -> List<Point> {
   List.filled_by(8, i => vec3(F64(i % 2) * length, F64(i / 2 % 2) * width, F64(i / 4) * height))
 }
+
+// A brick of 40 by 30 by 20, which stands 1 above the plane z = 0.
+pub const carton = brick(40.0, 30.0, 20.0).map(p => p + vec3(0.0, 0.0, 1.0))
+
+pub const octahedron = [
+  vec3(1.0, 0.0, 0.0),
+  vec3(-1.0, 0.0, 0.0),
+  vec3(0.0, 1.0, 0.0),
+  vec3(0.0, -1.0, 0.0),
+  vec3(0.0, 0.0, 1.0),
+  vec3(0.0, 0.0, -1.0),
+]
+
+// Two lids seen from above, and two points of the belt between them.
+pub const lids: List<Point> = [
+  vec3(12.0, 0.0, 2.0),
+  vec3(14.0, 0.0, 2.0),
+  vec3(14.0, 1.0, 2.0),
+  vec3(12.0, 1.0, 2.0),
+  vec3(8.0, 1.0, 0.5),
+  vec3(8.0, 2.0, -3.0),
+  vec3(0.0, 0.0, 3.0),
+  vec3(4.0, 3.0, 3.0),
+  vec3(2.5, 5.0, 3.0),
+  vec3(-1.5, 2.0, 3.0),
+]
 
 // The corners of a regular polygon of radius 1, about zero in the plane z = 0.
 pub fn polygon(sides: Size) -> List<Point> {
@@ -92,32 +134,4 @@ pub fn ranges(points: [Point]) -> Point {
 pub fn rounding_of(points: [Point]) -> F64 {
   largest = points.flat_map(p => [p.x.abs(), p.y.abs(), p.z.abs()]).max() else panic("no points")
   max(8.0 * F64.epsilon() * largest + 32.0 * F64.epsilon() * ranges(points).length(), 1e-100)
-}
-
-// A brick of 40 by 30 by 20, which stands 1 above the plane z = 0.
-pub const carton = brick(40.0, 30.0, 20.0).map(p => p + vec3(0.0, 0.0, 1.0))
-
-// Two lids seen from above, and two points of the belt between them.
-pub const lids: List<Point> = [
-  vec3(12.0, 0.0, 2.0),
-  vec3(14.0, 0.0, 2.0),
-  vec3(14.0, 1.0, 2.0),
-  vec3(12.0, 1.0, 2.0),
-  vec3(8.0, 1.0, 0.5),
-  vec3(8.0, 2.0, -3.0),
-  vec3(0.0, 0.0, 3.0),
-  vec3(4.0, 3.0, 3.0),
-  vec3(2.5, 5.0, 3.0),
-  vec3(-1.5, 2.0, 3.0),
-]
-
-pub type Degrees = Int where 0 <= it <= 45
-
-pub fn about_z(points: [Point], degrees: F64) -> List<Point> {
-  (cos, sin) = (degrees.to_radians().cos(), degrees.to_radians().sin())
-  points.map(p => vec3(p.x * cos - p.y * sin, p.x * sin + p.y * cos, p.z))
-}
-
-pub fn about_x(points: [Point], degrees: F64) -> List<Point> {
-  about_z(points.map(p => vec3(p.y, p.z, p.x)), degrees).map(p => vec3(p.z, p.x, p.y))
 }

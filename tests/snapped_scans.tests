@@ -6,7 +6,7 @@ import ./helpers {
   bad_options, box_of, expect_snapped, level, only_thing, panics, scan_with, sides_of, size_of,
   to_three_places,
 }
-import ./samples { Degrees, GridPoint, about_x, about_z, carton, on_grid }
+import ./samples { Degrees, GridPoint, about_x, about_z, carton, cycled, on_grid }
 
 test "each thing in a scan is judged by itself" {
   points = about_z(carton, 1.0) + about_z(carton, 10.0).map(p => p + vec3(200.0, 0.0, 0.0))
@@ -34,13 +34,9 @@ test "on a slope, the fitted box snaps and the standing box doesn't" {
 }
 
 test "a standing box snaps with up along any axis, pointing either way" {
-  sign = each(1.0, -1.0)
-  var points = about_z(carton, 1.0).map(p => p * sign), up = level.up * (3.0 * sign)
-  for _ in 0..each(0..3) {
-    points = points.map(p => vec3(p.y, p.z, p.x))
-    up = vec3(up.y, up.z, up.x)
-  }
-
+  (sign, steps) = (each(1.0, -1.0), each(0..3))
+  points = about_z(carton, 1.0).map(p => cycled(p * sign, steps))
+  up = cycled(level.up * (3.0 * sign), steps)
   thing = only_thing(scan_with(points, Floor { ..level, up }, gap: 45.0, snap_angle: 2.0))
   expect box_of(thing) == thing.comparison.upright_box
   expect to_three_places(size_of(thing)) == "40.517 30.694 21.000"

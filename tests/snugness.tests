@@ -5,7 +5,7 @@ import random
 import snug
 import vectors { vec3 }
 import ./model { least_area, width }
-import ./samples { GridPoint, Point, Twin, brick, direction, on_grid, tilted }
+import ./samples { GridPoint, Point, Twin, brick, direction, octahedron, on_grid, tilted }
 
 test "flat points get the smallest rectangle" {
   seed = each(0..12)
@@ -69,15 +69,6 @@ test "however its corners are cut and however it lies, its box is no larger than
 
   expect snug.fit_box(tilted(points, tilt), p => p).shape.volume() < 1.0 + 1e-9
 }
-
-const octahedron = [
-  vec3(1.0, 0.0, 0.0),
-  vec3(-1.0, 0.0, 0.0),
-  vec3(0.0, 1.0, 0.0),
-  vec3(0.0, -1.0, 0.0),
-  vec3(0.0, 0.0, 1.0),
-  vec3(0.0, 0.0, -1.0),
-]
 
 fn expect_cube(points: [Point], side: F64) {
   fits = snug.compare(points, p => p)

@@ -3,7 +3,7 @@
 
 import snug
 import vectors { vec3 }
-import ./samples { GridPoint, Point, brick, on_grid, tilted }
+import ./samples { GridPoint, Point, brick, cycled, octahedron, on_grid, tilted }
 
 // Each volume is the least that thousands of random starts led to, rounded up.
 table Solid            | least_volume: F64 {
@@ -20,7 +20,7 @@ const golden = (1.0 + (5.0).sqrt()) / 2.0
 fn corners_of(solid: Solid) -> List<Point> {
   match solid {
     :cube => images(vec3(1.0, 1.0, 1.0))
-    :octahedron => images(vec3(1.0, 0.0, 0.0))
+    :octahedron => octahedron.list()
     :cuboctahedron => images(vec3(1.0, 1.0, 0.0))
     :rhombic_dodecahedron => corners_of(:cube) + images(vec3(2.0, 0.0, 0.0))
     :dodecahedron => corners_of(:cube) + images(vec3(1.0 / golden, golden, 0.0))
@@ -32,7 +32,7 @@ fn corners_of(solid: Solid) -> List<Point> {
 fn images(corner: Point) -> List<Point> {
   brick(2.0, 2.0, 2.0)
     .map(signs => corner.times(signs - vec3(1.0, 1.0, 1.0)))
-    .flat_map(p => [p, vec3(p.y, p.z, p.x), vec3(p.z, p.x, p.y)])
+    .flat_map(p => [p, cycled(p, 1), cycled(p, 2)])
 }
 
 // The size is `tenths` of the power of ten `scale`, and the distance from zero is in sizes.
@@ -63,6 +63,6 @@ test "an octahedron gets it whatever other points of its surface are given" (
 ) {
   directions = on_grid(toward).filter(p => p != Point.zero())
   surface = directions.map(p => p / (p.x.abs() + p.y.abs() + p.z.abs()))
-  volume = volume_at(corners_of(:octahedron) + surface, pose)
+  volume = volume_at(octahedron + surface, pose)
   expect volume <= Solid.octahedron.least_volume * (1.0 + 1e-8)
 }

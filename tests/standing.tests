@@ -6,7 +6,8 @@ import vectors { vec3 }
 import ./helpers { box_of, level, only_thing, scan_with, size_of }
 import ./model { firsts_within, least_area }
 import ./samples {
-  GridPoint, Placement, Point, brick, lids, on_grid, placed, polygon, ranges, rounding_of, tilted,
+  GridPoint, Placement, Point, brick, cycled, lids, on_grid, placed, polygon, ranges, rounding_of,
+  tilted,
 }
 
 fn is_near(found: [F64; 3], wanted: [F64; 3]) -> Bool {
@@ -22,12 +23,12 @@ test "a lid that's seen from above gets its height from the floor" {
   }
 }
 
-test "a wedge stands up, though its tightest box leans" {
-  wedge = [(0.0, 1.0), (40.0, 1.0), (50.0, 16.0)].flat_map(((x, z)) => [
+test "an overhang stands up, though its tightest box leans" {
+  overhang = [(0.0, 1.0), (40.0, 1.0), (50.0, 16.0)].flat_map(((x, z)) => [
     vec3(x, 0.0, z),
     vec3(x, 30.0, z),
   ])
-  thing = only_thing(scan_with(wedge, gap: 45.0))
+  thing = only_thing(scan_with(overhang, gap: 45.0))
   expect box_of(thing).layout == :solid and box_of(thing).shape.size() == [50.0, 30.0, 15.0]
   expect size_of(thing) == [50.0, 30.0, 16.0]
   expect thing.comparison.tightest == :tilted_box
@@ -56,14 +57,9 @@ test "on a slope, the standing box may be larger than the upright one" {
 // A right triangle's box takes the same room along its longest side as along the other two.
 test "with up along any axis, a turn that saves no room isn't taken" {
   (a, b, sign) = (each(1.0, 3.0, 1e5), each(0.1, 4.0), each(1.0, -1.0))
-  var points =
-    [vec3(0.0, 0.0, sign), vec3(a, 0.0, sign), vec3(0.0, b, sign * each(1.0, 9.0))].list()
-  var up = vec3(0.0, 0.0, 3.0 * sign)
-  for _ in 0..each(0..3) {
-    points = points.map(p => vec3(p.y, p.z, p.x))
-    up = vec3(up.y, up.z, up.x)
-  }
-
+  corners = [vec3(0.0, 0.0, sign), vec3(a, 0.0, sign), vec3(0.0, b, sign * each(1.0, 9.0))]
+  steps = each(0..3)
+  (points, up) = (corners.map(p => cycled(p, steps)), cycled(vec3(0.0, 0.0, 3.0 * sign), steps))
   thing = only_thing(scan_with(points, Floor { ..level, up }, gap: 1e101, fewest: 1))
   expect box_of(thing) == thing.comparison.upright_box
   expect size_of(thing)[..2] == [max(a, b), min(a, b)]

@@ -28,11 +28,3 @@ test "an upright box has the points' ranges, and names the point on each face" {
     expect box.contains(face.center) and not box.contains(face.center + face.normal * 1e-9)
   }
 }
-
-test "points that can't be measured are refused" {
-  good = vec3(1.0, 2.0, 3.0)
-  expect snug.fit_upright_box([good][..0], p => p) fails :no_points
-  expect snug.fit_upright_box([good, vec3(0.0, F64.nan(), 0.0)], p => p) fails :not_finite(1)
-  expect snug.fit_upright_box([vec3(0.0, 0.0, F64.infinity())], p => p) fails :not_finite(0)
-  expect snug.fit_upright_box([good, good, vec3(-2e100, 0.0, 0.0)], p => p) fails :too_large(2)
-}
