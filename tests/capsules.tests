@@ -2,8 +2,9 @@ import math { pi }
 import random
 import snug
 import vectors { vec3 }
+import ./helpers { panics }
 import ./samples {
-  GridPoint, Placement, Point, direction, on_grid, pill, placed, rounding_of, tilted,
+  GridPoint, Placement, Point, carton, direction, on_grid, pill, placed, rounding_of, tilted,
 }
 
 // This goes by the nearer end or a cross product, where the package projects onto the segment.
@@ -79,4 +80,11 @@ test "no move of its ends, slight or large, makes a capsule smaller" {
     end = capsule.end + direction(edit rng) * (reach * rng.float())
     expect capsule.volume() <= volume_about(points, start, end) * (1.0 + 1e-9)
   }
+}
+
+test "a tolerance that's negative or not a number panics" {
+  tolerance = each(-1.0, F64.nan())
+  expect panics(() => {
+    _ = snug.fit_capsule(carton, p => p, tolerance) catch _ {}
+  })
 }

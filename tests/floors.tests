@@ -1,6 +1,6 @@
 import snug { BadSetting, Floor, Problem, Scan }
 import vectors { vec3 }
-import ./helpers { level }
+import ./helpers { level, scan_with }
 import ./samples { lids }
 
 test "floor points link nothing" {
@@ -15,6 +15,12 @@ test "floor points link nothing" {
 test "a scan may be all floor" {
   scan = snug.measure_scan(lids, p => p, 6.0, 1, Floor { ..level, margin: 3.0 })
   expect scan == Scan { things: [], strays: [], floor_points: [0, 1, 2, 3, 4, 5, 6, 7, 8, 9] }
+}
+
+test "a tolerance widens neither the gap nor the margin" {
+  points = [vec3(0.0, 0.0, 0.6), vec3(1.1, 0.0, 0.6), vec3(5.0, 0.0, 0.5)]
+  scan = scan_with(points, gap: 1.0, fewest: 1, tolerance: 5.0)
+  expect scan.things.map(thing => thing.indexes) == [[0], [1]] and scan.floor_points == [2]
 }
 
 test "up may have any length, and the spot may be anywhere on the floor" {

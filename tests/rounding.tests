@@ -35,3 +35,11 @@ test "a sheet is flat up to the rounding, and solid beyond it" {
   thickness = rounding_of(brick(4.0, 3.0, 0.0)) * share
   expect snug.fit_box(brick(4.0, 3.0, thickness), p => p).layout == layout
 }
+
+test "one rounding serves all three axes, so a cube that's far enough along x is a single point" {
+  (x, rounding, layout) = each((1e15, "1.776", Layout.single_point), (1e12, "0.002", Layout.solid))
+  points = brick(1.0, 1.0, 1.0).map(p => p + vec3(x, 0.0, 0.0))
+  fit = snug.fit_box(points, p => p)
+  expect fit.shape.size() == [1.0, 1.0, 1.0] and points.all(point => fit.shape.contains(point))
+  expect fit.rounding.to_fixed(3) == rounding and fit.layout == layout
+}

@@ -3,11 +3,11 @@
 import random
 import snug { Floor }
 import vectors { vec3 }
-import ./helpers { box_of, level, only_thing, scan_with, size_of }
+import ./helpers { box_of, level, only_thing, scan_with, size_of, to_three_places }
 import ./model { firsts_within, least_area }
 import ./samples {
-  GridPoint, Placement, Point, brick, cycled, lids, on_grid, placed, polygon, ranges, rounding_of,
-  tilted,
+  GridPoint, Placement, Point, brick, carton, cycled, lids, on_grid, placed, polygon, ranges,
+  rounding_of, tilted,
 }
 
 fn is_near(found: [F64; 3], wanted: [F64; 3]) -> Bool {
@@ -33,6 +33,22 @@ test "an overhang stands up, though its tightest box leans" {
   expect size_of(thing) == [50.0, 30.0, 16.0]
   expect thing.comparison.tightest == :tilted_box
   expect (thing.comparison.volume(:tilted_box) - 18_000.0).abs() < 1e-9
+}
+
+test "a post and a lone point stand in their upright boxes" {
+  points = [vec3(3.0, 4.0, 5.0), vec3(100.0, 0.0, 1.0), vec3(100.0, 0.0, 9.0)]
+  [post, lone] = scan_with(points, gap: 10.0, fewest: 1).things else panic("not two")
+  expect post.indexes == [1, 2] and box_of(post).layout == :straight
+  expect lone.indexes == [0] and box_of(lone).layout == :single_point
+  expect size_of(post) == [0.0, 0.0, 9.0] and size_of(lone) == [0.0, 0.0, 5.0]
+  for thing in [post, lone] { expect box_of(thing) == thing.comparison.upright_box }
+}
+
+test "under a ceiling, heights are measured downward" {
+  ceiling = Floor { ..level, spot: vec3(0.0, 0.0, 30.0), up: vec3(0.0, 0.0, -1.0) }
+  scan = scan_with(carton + [vec3(0.0, 0.0, 29.5), vec3(0.0, 0.0, 35.0)], ceiling)
+  expect scan.things.size == 1 and scan.floor_points == [8, 9]
+  expect to_three_places(size_of(scan.things[0])) == "40.000 30.000 29.000"
 }
 
 test "a carton stands on a ramp" {

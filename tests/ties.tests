@@ -3,7 +3,7 @@
 import snug { Floor }
 import vectors { vec3 }
 import ./helpers { box_of, level, only_thing, scan_with, sides_of, size_of, to_three_places }
-import ./samples { Point, Step, about_x, about_z, rounding_of, tilted }
+import ./samples { Point, Step, about_x, about_z, polygon, rounding_of, tilted }
 
 fn prism(corners: [(F64, F64)]) -> List<Point> {
   corners.flat_map(((x, y)) => [vec3(x, y, 1.0), vec3(x, y, 21.0)])
@@ -16,6 +16,22 @@ test "a wedge has one size, however it's turned and wherever it is on the belt" 
   for degrees in 0..360 {
     thing = only_thing(scan_with(about_z(wedge, F64(degrees)).map(p => p + shift)))
     expect to_three_places(size_of(thing)) == "40.000 30.000 21.000"
+    if degrees == 0 { expect box_of(thing) == thing.comparison.upright_box }
+  }
+}
+
+test "a tie is settled before the snap" {
+  (degrees, size) = each((1.0, "40.517 29.995 21.000"), (-1.0, "39.994 30.694 21.000"))
+  thing = only_thing(scan_with(about_z(wedge, degrees), snap_angle: 2.0))
+  expect to_three_places(size_of(thing)) == size and box_of(thing) == thing.comparison.upright_box
+}
+
+test "a regular hexagon has one size, whichever of its three footprints it gets" {
+  hexagon = prism(polygon(6).map(corner => (20.0 * corner.x, 20.0 * corner.y)))
+  shift = vec3(each(0.0, 1000.0), 0.0, 0.0)
+  for degrees in 0..360 {
+    thing = only_thing(scan_with(about_z(hexagon, F64(degrees)).map(p => p + shift)))
+    expect to_three_places(size_of(thing)) == "40.000 34.641 21.000"
     if degrees == 0 { expect box_of(thing) == thing.comparison.upright_box }
   }
 }
