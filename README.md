@@ -175,7 +175,7 @@ level floors, it's only tested that the code judges these as described above, su
 point is at most the margin high.
 
 The first table is for `fit_box`, `fit_capsule`, `compare` and `fit_upright_box`. Their claims are in
-snug.stet and proofs/.
+snug.stet, survey.stet and proofs/.
 
 | Rule | What's proved | What's only tested |
 |-|-|-|

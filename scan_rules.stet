@@ -121,6 +121,14 @@ spec fn are_picked(own: [Vec3<F64>], indexes: [Int], positions: [Vec3<F64>]) -> 
   }
 }
 
+spec fn names_points_below(fits: Comparison, count: Int) -> Bool {
+  fits.upright_box.shape.names_points_below(count)
+    and fits.tilted_box.shape.names_points_below(count)
+    and are_below(fits.upright_box.touching, count)
+    and are_below(fits.tilted_box.touching, count)
+    and are_below(fits.capsule.touching, count)
+}
+
 // They're the same, but that the first names `indexes[i]` wherever the second names point i.
 spec fn is_renumbered(fits: Comparison, alone: Comparison, indexes: [Int]) -> Bool {
   opaque

@@ -173,13 +173,6 @@ fn thing_of(
   thing
 }
 
-fn Survey.standing_box(self, floor: Plane, snap_angle: SnapAngle) -> Cuboid {
-  claim if wraps(@upright_box, @positions) { wraps(result, @positions) }
-
-  box = cuboid.around(@positions, @cloud.origin, footprint.best_frame(@cloud, floor))
-  if floor.is_square_to_axes() { @snapped(box, snap_angle) } else { box }
-}
-
 fn parcel_size_of(standing_box: Cuboid, positions: [Vec3<F64>], floor: Plane) -> ParcelSize {
   require not positions.is_empty()
 

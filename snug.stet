@@ -1,4 +1,7 @@
 // Fits boxes and capsules around points in three dimensions.
+//
+// This file has the calls that wrap one set of points, and survey.stet does their work. The call
+// that measures a whole scan is in scans.stet.
 
 pub module
 
@@ -21,13 +24,16 @@ import ./shapes/frame
 import ./shapes/ranges { is_within }
 import ./shapes/zeros { have_same_positions }
 
+part survey
+part fit_rules
 part scans
 part scan_rules
 part proofs/agreement
 part proofs/leveling
+part proofs/placing
+part proofs/renumbering
 part proofs/repeats
 part proofs/snapping
-part proofs/sorting
 
 pub type Capsule = capsule.Capsule
 pub type Cuboid = cuboid.Cuboid
@@ -229,132 +235,6 @@ fn upright_around(positions: [Vec3<F64>]) -> Cuboid fails Problem {
   cuboid.around(positions, Cloud(Distinct(positions).positions).origin, frame.upright)
 }
 
-// The search places a surface to about this share of the shape's thickness. So a point that's this
-// near is one that holds the surface up, as much as the one that it was measured by.
-const search_precision = 1e-6
-
-// What every fit starts from. A capsule needs the snug box too, for its axes and the layout.
-type Survey {
-  positions: List<Vec3<F64>>,
-  // The index of the first point at each position.
-  first_indexes: List<Int>,
-  cloud: Cloud,
-  upright_box: Cuboid,
-  // This is never snapped, so that a snap angle changes neither the layout nor the capsule.
-  snug_box: Cuboid,
-  // The caller's tolerance, or the rounding if that's more.
-  tolerance: F64,
-} where not positions.is_empty()
-  claim is_measurable(@positions) and is_in_range(@cloud.origin)
-  claim @upright_box.is_collider_for(@positions) and @snug_box.is_collider_for(@positions)
-  claim is_rounding_of(@cloud.rounding, @positions)
-  claim distinct.are_firsts(@first_indexes, @positions)
-
-fn Survey.new(take positions: List<Vec3<F64>>, tolerance: Tolerance) -> Survey fails Problem {
-  check(positions)
-  Distinct { positions: each_once, first_indexes } = Distinct(positions)
-  spec kept = each_once
-  cloud = Cloud(each_once)
-  proof rounding_ignores_repeats(cloud.rounding, kept, positions)
-  upright = cuboid.around(positions, cloud.origin, frame.upright)
-  tilted = cuboid.around(positions, cloud.origin, boxes.best_frame(cloud))
-  Survey {
-    upright_box: upright,
-    snug_box: if is_worth_tilting(tilted, upright, cloud.rounding) { tilted } else { upright },
-    tolerance: max(tolerance, cloud.rounding),
-    positions,
-    first_indexes,
-    cloud,
-  }
-}
-
-fn Survey.snapped(self, box: Cuboid, snap_angle: SnapAngle) -> Cuboid {
-  if snap_angle > 0.0 and frame.is_near_upright(box.axes(), snap_angle) { return @upright_box }
-  box
-}
-
-fn Survey.comparison(self, snap_angle: SnapAngle) -> Comparison {
-  box = @snapped(@snug_box, snap_angle)
-  capsule_fit = @capsule_fit()
-  Comparison {
-    upright_box: @box_fit(@upright_box),
-    tilted_box: @box_fit(box),
-    tightest: @tightest(box, capsule_fit.shape),
-    capsule: capsule_fit,
-  }
-}
-
-// The wrappers hold the same points, so the one that wastes least is the one of least volume. A box
-// that's flat or straight has none but for rounding, which a capsule mustn't win by.
-fn Survey.tightest(self, box: Cuboid, rival: Capsule) -> Wrapper {
-  is_solid = layout_of(box, @cloud.rounding) is :solid
-  if is_solid and rival.volume() < box.volume() { return :capsule }
-  if box == @upright_box { :upright_box } else { :tilted_box }
-}
-
-fn Survey.box_fit(self, box: Cuboid) -> Fit<Cuboid> {
-  claim counts_long_sides(result.layout, @snug_box, @tolerance)
-  claim are_below(result.touching, @positions.size)
-
-  @fit(box, box.dimensions()[2], point => box.clearance(point))
-}
-
-fn Survey.capsule_fit(self) -> Fit<Capsule> {
-  claim every point in @positions { result.shape.contains(point) }
-  claim lists_within(
-    result.touching,
-    @positions,
-    max(@tolerance, 2.0 * result.shape.radius * 1e-6),
-    point => result.shape.clearance(point),
-  )
-
-  (start, end) = capsules.best_ends(@cloud, @snug_box)
-  shape = capsule.around(@positions, start, end)
-  @fit(shape, 2.0 * shape.radius, point => shape.clearance(point))
-}
-
-fn Survey.fit<Shape>(
-  self,
-  take shape: Shape,
-  thickness: F64,
-  clearance: fn(Vec3<F64>) -> F64,
-) -> Fit<Shape> {
-  claim lists_within(result.touching, @positions, max(@tolerance, thickness * 1e-6), clearance)
-
-  margin = max(@tolerance, thickness * search_precision)
-  var touching = @first_indexes.filter(index => clearance(@positions[index]) <= margin)
-  touching.sort_by_int(index => index)
-  Fit { shape, layout: layout_of(@snug_box, @tolerance), touching, rounding: @cloud.rounding }
-}
-
-// A tilt that only gains in the last few digits would trade exact axes for noise.
-fn is_worth_tilting(tilted: Cuboid, upright: Cuboid, rounding: F64) -> Bool {
-  claim if result { is_no_larger(tilted, upright, rounding) }
-
-  (before, after) = (cuboid.room(upright.size(), rounding), cuboid.room(tilted.size(), rounding))
-  if after < before and before - after > before * 1e-12 { return true }
-
-  // Room counts a side of no length as long as the rounding. So a line that's barely longer than
-  // that gains no room by tilting, but its upright box would label it flat or solid.
-  long_sides(tilted, rounding) < long_sides(upright, rounding) and tilted.volume() < before
-}
-
-fn layout_of(box: Cuboid, tolerance: F64) -> Layout {
-  claim (result is :solid) == has_volume(box, tolerance)
-
-  match long_sides(box, tolerance) {
-    0 => :single_point
-    1 => :straight
-    2 => :flat
-    else => :solid
-  }
-}
-
-fn long_sides(box: Cuboid, tolerance: F64) -> Int {
-  [a, b, c] = box.size()
-  Int(a > tolerance) + Int(b > tolerance) + Int(c > tolerance)
-}
-
 fn check(positions: [Vec3<F64>]) fails Problem {
   claim succeeds == is_measurable(positions)
   claim if fails Problem(problem) { is_first_fault(problem, positions) }
@@ -368,100 +248,4 @@ fn check(positions: [Vec3<F64>]) fails Problem {
       fail :too_large(index)
     }
   }
-}
-
-// The claims above are written in these terms, which are never compiled.
-
-pub spec fn is_measurable(positions: [Vec3<F64>]) -> Bool {
-  positions.size > 0 and every position in positions { is_in_range(position) }
-}
-
-// A coordinate that's NaN or infinite fails these comparisons too.
-pub spec fn is_in_range(p: Vec3<F64>) -> Bool {
-  p.x.abs() <= 1e100 and p.y.abs() <= 1e100 and p.z.abs() <= 1e100
-}
-
-// The problem is a true one, and no earlier point has any.
-pub spec fn is_first_fault(problem: Problem, positions: [Vec3<F64>]) -> Bool {
-  first = positions.find_where(position => not is_in_range(position))
-  match problem {
-    :no_points => positions.size == 0
-    :not_finite(index) => first == index and not positions[index].is_finite()
-    :too_large(index) => first == index and positions[index].is_finite()
-  }
-}
-
-// The label says how many of the box's sides are longer than the tolerance and the rounding.
-pub spec fn is_labeled(fit: Fit<Cuboid>, tolerance: F64) -> Bool {
-  counts_long_sides(fit.layout, fit.shape, max(tolerance, fit.rounding))
-}
-
-pub spec fn counts_long_sides(layout: Layout, box: Cuboid, least: F64) -> Bool {
-  opaque
-  [a, b, c] = box.size()
-  long_sides = Int(a > least) + Int(b > least) + Int(c > least)
-  match layout {
-    :single_point => long_sides == 0
-    :straight => long_sides == 1
-    :flat => long_sides == 2
-    :solid => long_sides == 3
-  }
-}
-
-pub spec fn lists_box_contacts(fit: Fit<Cuboid>, positions: [Vec3<F64>], tolerance: F64) -> Bool {
-  margin = max(max(tolerance, fit.rounding), fit.shape.dimensions()[2] * 1e-6)
-  lists_within(fit.touching, positions, margin, point => fit.shape.clearance(point))
-}
-
-pub spec fn lists_capsule_contacts(
-  fit: Fit<Capsule>,
-  positions: [Vec3<F64>],
-  tolerance: F64,
-) -> Bool {
-  margin = max(max(tolerance, fit.rounding), 2.0 * fit.shape.radius * 1e-6)
-  lists_within(fit.touching, positions, margin, point => fit.shape.clearance(point))
-}
-
-// The indexes rise, and are those of all the points within the margin that aren't repeats.
-pub spec fn lists_within(
-  indexes: [Int],
-  positions: [Vec3<F64>],
-  margin: F64,
-  clearance: fn(Vec3<F64>) -> F64,
-) -> Bool {
-  indexes.strictly_sorted((a, b) => a < b)
-    and (every index in indexes {
-      is_first(positions, index) and clearance(positions[index]) <= margin
-    })
-    and every index in 0..positions.size {
-      if is_first(positions, index) and clearance(positions[index]) <= margin { indexes.has(index) }
-    }
-}
-
-// The box is the other one, or has less volume once no side counts as shorter than the rounding. If
-// it's the flatter of the two, its own sides count as they are.
-pub spec fn is_no_larger(box: Cuboid, other: Cuboid, rounding: F64) -> Bool {
-  ([a, b, c], [x, y, z]) = (box.size(), other.size())
-  limit = max(x, rounding) * max(y, rounding) * max(z, rounding)
-  is_flatter = Int(a > rounding) + Int(b > rounding) + Int(c > rounding)
-    < Int(x > rounding) + Int(y > rounding) + Int(z > rounding)
-  identical(box, other)
-    or max(a, rounding) * max(b, rounding) * max(c, rounding) < limit
-    or (is_flatter and a * b * c < limit)
-}
-
-// A capsule wins exactly when the snug box has a volume and the capsule has less. The upright box
-// wins only if it is the snug box.
-pub spec fn names_the_tightest(comparison: Comparison) -> Bool {
-  (box, rounding) = (comparison.tilted_box.shape, comparison.tilted_box.rounding)
-  is_beaten = has_volume(box, rounding) and comparison.capsule.shape.volume() < box.volume()
-  match comparison.tightest {
-    :capsule => is_beaten
-    :tilted_box => not is_beaten and box != comparison.upright_box.shape
-    :upright_box => not is_beaten and box == comparison.upright_box.shape
-  }
-}
-
-pub spec fn has_volume(box: Cuboid, rounding: F64) -> Bool {
-  box.size()[0] > rounding and box.size()[1] > rounding and box.size()[2] > rounding
 }

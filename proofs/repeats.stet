@@ -122,8 +122,6 @@ fn upright_box_ignores_repeats(points: [Vec3<F64>], others: [Vec3<F64>]) -> Proo
   )
 }
 
-fn itself(position: Vec3<F64>) -> Vec3<F64> { position }
-
 spec fn Survey.is_continued_by(self, other: Survey) -> Bool {
   have_same_positions(@positions, other.positions)
     and identical(@positions, other.positions.first_items(@positions.size))

@@ -3,10 +3,6 @@
 
 part of snug
 
-spec fn snaps(box: Cuboid, snap_angle: SnapAngle) -> Bool {
-  snap_angle != 0.0 and frame.is_near_upright(box.axes(), snap_angle)
-}
-
 // If the fitted box snaps, it's the upright one and only the winner may differ besides.
 spec fn is_snap_of(fits: Comparison, plain: Comparison, snap_angle: SnapAngle) -> Bool {
   if not snaps(plain.tilted_box.shape, snap_angle) { return identical(fits, plain) }

@@ -1,35 +1,6 @@
-// Why a scan's lists follow the rules, and its boxes still fit once they're renumbered.
+// Why a thing's fits are still right once they're renumbered, to name points of the whole scan.
 
 part of snug
-
-spec fn are_below(indexes: [Int], count: Int) -> Bool {
-  every index in indexes { 0 <= index < count }
-}
-
-spec fn names_points_below(fits: Comparison, count: Int) -> Bool {
-  fits.upright_box.shape.names_points_below(count)
-    and fits.tilted_box.shape.names_points_below(count)
-    and are_below(fits.upright_box.touching, count)
-    and are_below(fits.tilted_box.touching, count)
-    and are_below(fits.capsule.touching, count)
-}
-
-spec fn wraps(box: Cuboid, points: [Vec3<F64>]) -> Bool {
-  box.names_points_below(points.size)
-    and box.rests_on(points)
-    and every point in points { box.contains(point) }
-}
-
-proof fn two_sides_place_each_once(
-  things: [List<Int>],
-  strays: [Int],
-  positions: [Vec3<F64>],
-  floor: Plane?,
-) {
-  require groups.share_out(things, strays, firsts_where(false, positions, floor))
-
-  claim places_each_once(things, strays, firsts_where(true, positions, floor), positions)
-}
 
 proof fn renumbering_keeps_the_fit(
   box: Cuboid,
