@@ -81,8 +81,8 @@ pub spec fn is_no_larger(box: Cuboid, other: Cuboid, rounding: F64) -> Bool {
     or (is_flatter and a * b * c < limit)
 }
 
-// A capsule wins exactly when the snug box has a volume and the capsule has less. The upright box
-// wins only if it is the snug box.
+// A capsule wins exactly when the tilted box, which comes after any snap, has a volume and the
+// capsule has less. The upright box wins only if it is the tilted box.
 pub spec fn names_the_tightest(comparison: Comparison) -> Bool {
   (box, rounding) = (comparison.tilted_box.shape, comparison.tilted_box.rounding)
   is_beaten = has_volume(box, rounding) and comparison.capsule.shape.volume() < box.volume()

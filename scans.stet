@@ -150,7 +150,7 @@ fn thing_of(
   prove are_picked(kept, indexes, positions) and is_measurable(kept)
   survey = Survey(own, tolerance)
   prove identical(survey.positions, kept)
-  spec fitted = survey.snapped(survey.snug_box, snap_angle)
+  spec fitted = survey.tilted_box(snap_angle)
   prove wraps(survey.upright_box, kept) and wraps(fitted, kept)
   alone = survey.comparison(snap_angle)
   comparison = renumbered(alone, indexes)

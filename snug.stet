@@ -158,8 +158,8 @@ pub fn compare<T>(
   fits
 }
 
-// Returns a snug box around the points, tilted if that makes it smaller. If the tilt is within the
-// snap angle, it returns the upright box instead.
+// Returns a box around the points, tilted if that makes it smaller. If the tilt is within the snap
+// angle, it returns the upright box instead. Either way, it's the `tilted_box` of `compare`.
 pub fn fit_box<T>(
   points: [T],
   position: pure fn(T) -> Vec3<F64>,
@@ -184,7 +184,7 @@ pub fn fit_box<T>(
   }
 
   survey = Survey(positions_of(points, position), tolerance)
-  survey.box_fit(survey.snapped(survey.snug_box, snap_angle))
+  survey.box_fit(survey.tilted_box(snap_angle))
 }
 
 // Returns a snug capsule around the points.

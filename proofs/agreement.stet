@@ -14,7 +14,7 @@ fn comparison_has_the_boxes(
   prove identical(fits.upright_box.shape, upright)
   tilted = fit_box(points, itself, tolerance, snap_angle)
   spec survey = Survey(positions_of(points, itself), tolerance)
-  prove identical(tilted, survey.box_fit(survey.snapped(survey.snug_box, snap_angle)))
+  prove identical(tilted, survey.box_fit(survey.tilted_box(snap_angle)))
   proof_only(identical(fits.upright_box.shape, upright) and identical(fits.tilted_box, tilted))
 }
 

@@ -29,7 +29,7 @@ fn box_ignores_later_repeats(
   spec survey = Survey(few, tolerance)
   spec other = Survey(many, tolerance)
   proof surveys_agree(few, many, tolerance)
-  proof box_fits_agree(survey, other, survey.snapped(survey.snug_box, snap_angle))
+  proof box_fits_agree(survey, other, survey.tilted_box(snap_angle))
   proof_only(identical(fit, again))
 }
 
@@ -96,8 +96,8 @@ fn box_ignores_order(
   proof surveys_agree(few, many, tolerance)
   spec survey = Survey(few, tolerance)
   spec other = Survey(many, tolerance)
-  prove identical(fit, survey.box_fit(survey.snapped(survey.snug_box, snap_angle)))
-  prove identical(again, other.box_fit(other.snapped(other.snug_box, snap_angle)))
+  prove identical(fit, survey.box_fit(survey.tilted_box(snap_angle)))
+  prove identical(again, other.box_fit(other.tilted_box(snap_angle)))
   proof_only(
     fit.shape.coincides_with(again.shape)
       and fit.layout == again.layout
@@ -127,7 +127,7 @@ spec fn Survey.is_continued_by(self, other: Survey) -> Bool {
     and identical(@positions, other.positions.first_items(@positions.size))
     and identical(@cloud, other.cloud)
     and identical(@upright_box, other.upright_box)
-    and identical(@snug_box, other.snug_box)
+    and identical(@fitted_box, other.fitted_box)
     and identical(@tolerance, other.tolerance)
 }
 
@@ -140,8 +140,8 @@ proof fn surveys_agree(points: [Vec3<F64>], others: [Vec3<F64>], tolerance: Tole
 
   claim identical(survey.cloud, other.cloud) and identical(survey.tolerance, other.tolerance)
   claim survey.upright_box.coincides_with(other.upright_box)
-  claim survey.snug_box.coincides_with(other.snug_box)
-    and identical(survey.snug_box.size(), other.snug_box.size())
+  claim survey.fitted_box.coincides_with(other.fitted_box)
+    and identical(survey.fitted_box.size(), other.fitted_box.size())
   claim if ends_in_repeats(others, points) { survey.is_continued_by(other) }
 
   distinct.ignores_repeats(points, others)
@@ -158,17 +158,17 @@ proof fn surveys_agree(points: [Vec3<F64>], others: [Vec3<F64>], tolerance: Tole
 }
 
 proof fn choice_goes_by_sizes(
-  tilted: Cuboid,
+  turned: Cuboid,
   upright: Cuboid,
-  other_tilted: Cuboid,
+  other_turned: Cuboid,
   other_upright: Cuboid,
   rounding: F64,
 ) {
-  require identical(tilted.size(), other_tilted.size()),
+  require identical(turned.size(), other_turned.size()),
     identical(upright.size(), other_upright.size())
 
-  claim is_worth_tilting(tilted, upright, rounding)
-    == is_worth_tilting(other_tilted, other_upright, rounding)
+  claim is_worth_tilting(turned, upright, rounding)
+    == is_worth_tilting(other_turned, other_upright, rounding)
 }
 
 proof fn box_fits_agree(survey: Survey, other: Survey, box: Cuboid) {
@@ -186,7 +186,7 @@ proof fn capsule_fits_agree(survey: Survey, other: Survey) {
 
   claim identical(survey.capsule_fit(), other.capsule_fit())
 
-  (start, end) = capsules.best_ends(survey.cloud, survey.snug_box)
+  (start, end) = capsules.best_ends(survey.cloud, survey.fitted_box)
   capsule.ignores_repeats(survey.positions, other.positions, start, end)
   firsts_agree(survey.positions, other.positions)
   same_members_sorted(survey.capsule_fit().touching, other.capsule_fit().touching, (a, b) => a < b)
@@ -200,7 +200,7 @@ proof fn comparisons_agree(survey: Survey, other: Survey, snap_angle: SnapAngle)
 
   // It's made of three fits.
   box_fits_agree(survey, other, survey.upright_box)
-  box_fits_agree(survey, other, survey.snapped(survey.snug_box, snap_angle))
+  box_fits_agree(survey, other, survey.tilted_box(snap_angle))
   capsule_fits_agree(survey, other)
 }
 

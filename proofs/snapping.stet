@@ -38,8 +38,8 @@ fn box_is_upright_or_unchanged(
   upright = fit_upright_box(points, itself)
   spec survey = Survey(positions_of(points, itself), tolerance)
   prove identical(upright, survey.upright_box)
-  prove identical(plain, survey.box_fit(survey.snug_box))
-  prove identical(fit, survey.box_fit(survey.snapped(survey.snug_box, snap_angle)))
+  prove identical(plain, survey.box_fit(survey.fitted_box))
+  prove identical(fit, survey.box_fit(survey.tilted_box(snap_angle)))
   proof_only(
     fit.layout == plain.layout
       and (identical(fit, plain) or (snap_angle != 0.0 and identical(fit.shape, upright)))

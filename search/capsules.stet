@@ -24,7 +24,7 @@ const nudge = [0.0031, -0.0047, 0.0023, 0.0013, 0.0037, -0.0029]
 // Its ends are measured from the cloud's origin.
 data Segment { start: Vector, end: Vector }
 
-// Returns the two ends. The box is one that's snug around the same points.
+// Returns the two ends. The box is the same points' fitted box.
 //
 // The search isn't proved to keep its ends near enough to measure from, so it only proposes. No
 // cloud is known whose proposal is turned down, and capsules.tests looks for one.

@@ -1,4 +1,4 @@
-// Makes frames from the points that lie farthest out. A snug box tends to lie along the edges and
+// Makes frames from the points that lie farthest out. A small box tends to lie along the edges and
 // faces between those, even where the spread is misleading, as it is for a cube or an uneven scan.
 
 import ../shapes/frame { Frame, Vector }
