@@ -131,7 +131,8 @@ fn split_at_floor(positions: [Vec3<F64>], floor: Plane?) -> (List<Int>, List<Int
   (low, high)
 }
 
-// The thing is surveyed by itself, so that nothing else in the scan affects its rounding.
+// The thing is surveyed by itself, so that nothing else in the scan affects its rounding. The
+// survey knows its points by their places in `indexes`, so each of its fits is renumbered.
 fn thing_of(
   positions: [Vec3<F64>],
   indexes: [Int],
@@ -145,31 +146,18 @@ fn thing_of(
     and result.indexes == indexes
     and is_measured(result, positions, floor, tolerance, snap_angle)
 
-  own = indexes.map(index => positions[index])
-  spec kept = own
-  prove are_picked(kept, indexes, positions) and is_measurable(kept)
-  survey = Survey(own, tolerance)
-  prove identical(survey.positions, kept)
-  spec fitted = survey.tilted_box(snap_angle)
-  prove wraps(survey.upright_box, kept) and wraps(fitted, kept)
-  alone = survey.comparison(snap_angle)
-  comparison = renumbered(alone, indexes)
-  proof survey_agrees_with_compare(
-    comparison, survey, alone, kept, indexes, positions, tolerance, snap_angle,
-  )
-  proof renumbering_keeps_the_fit(
-    comparison.upright_box.shape, survey.upright_box, kept, indexes, positions,
-  )
-  proof renumbering_keeps_the_fit(comparison.tilted_box.shape, fitted, kept, indexes, positions)
-  prove every point in kept { comparison.capsule.shape.contains(point) }
-  plane = floor else return Thing { indexes, comparison, standing_box: none, parcel_size: none }
+  survey = Survey(indexes.map(index => positions[index]), tolerance)
+  comparison = renumbered(survey.comparison(snap_angle), indexes)
 
-  box = survey.standing_box(plane, snap_angle)
-  standing_box = renumbered_box(survey.box_fit(box), indexes)
-  proof renumbering_keeps_the_fit(standing_box.shape, box, kept, indexes, positions)
-  parcel_size = parcel_size_of(box, survey.positions, plane)
+  var standing_box: Fit<Cuboid>? = none, parcel_size: ParcelSize? = none
+  if floor is some(plane) {
+    box = survey.standing_box(plane, snap_angle)
+    standing_box = renumbered_box(survey.box_fit(box), indexes)
+    parcel_size = parcel_size_of(box, survey.positions, plane)
+  }
+
   thing = Thing { indexes, comparison, standing_box, parcel_size }
-  proof standing_box_snaps(thing, survey, box, kept, positions, plane, tolerance, snap_angle)
+  proof renumbered_survey_measures(thing, survey, positions, floor, tolerance, snap_angle)
   thing
 }
 

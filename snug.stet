@@ -184,6 +184,9 @@ pub fn fit_box<T>(
   }
 
   survey = Survey(positions_of(points, position), tolerance)
+
+  // Without this step, the proof takes a long search.
+  prove identical(survey.positions, positions)
   survey.box_fit(survey.tilted_box(snap_angle))
 }
 

@@ -27,6 +27,7 @@ type Survey {
 } where not positions.is_empty()
   claim is_measurable(@positions) and is_in_range(@cloud.origin)
   claim @upright_box.is_collider_for(@positions) and @fitted_box.is_collider_for(@positions)
+  claim wraps(@upright_box, @positions) and wraps(@fitted_box, @positions)
   claim is_rounding_of(@cloud.rounding, @positions)
   claim distinct.are_firsts(@first_indexes, @positions)
 
@@ -51,7 +52,7 @@ fn Survey.new(take positions: List<Vec3<F64>>, tolerance: Tolerance) -> Survey f
 fn Survey.tilted_box(self, snap_angle: SnapAngle) -> Cuboid { @snapped(@fitted_box, snap_angle) }
 
 fn Survey.standing_box(self, floor: Plane, snap_angle: SnapAngle) -> Cuboid {
-  claim if wraps(@upright_box, @positions) { wraps(result, @positions) }
+  claim wraps(result, @positions)
 
   box = cuboid.around(@positions, @cloud.origin, footprint.best_frame(@cloud, floor))
   if floor.is_square_to_axes() { @snapped(box, snap_angle) } else { box }
