@@ -1,13 +1,13 @@
 // Finds the box with the smallest footprint, of all those that have one axis along up.
 //
 // The footprint has to be the very smallest, so it goes by every point and not by a sample. Its
-// outline may then have a million corners, which is too many for `outline.best_direction`.
+// hull may then have a million corners, which is too many for `outline.best_direction`.
 
 import vectors { vec2 }
 import ../shapes/floor as floors { Plane }
 import ../shapes/frame { Frame, Vector }
 import ./cloud { Cloud }
-import ./outline { Point }
+import ./hull { Hull, Point, coarsened }
 
 // As in boxes.stet, the search only proposes. No cloud is known whose proposal is turned down, and
 // tests/standing.tests would see one as a box that isn't along up.
@@ -18,10 +18,6 @@ pub fn best_frame(cloud: Cloud, floor: Plane) -> Frame {
   if frame.is_square(proposed) { proposed } else { frame.upright }
 }
 
-// Adding this leaves ordinary numbers as they are, and makes any two either equal or over 1e-117
-// apart. Otherwise a product of two differences could round to zero, and a corner be lost.
-const grain = vec2(1e-100, 1e-100)
-
 // Areas or lengths tie if they're this close, as a share of their size, or if moving a side by the
 // cloud's rounding would make up the difference.
 const resolution = 1e-12
@@ -31,7 +27,7 @@ const unturned = vec2(1.0, 0.0)
 
 fn propose(cloud: Cloud, floor: Plane) -> Frame {
   [_, u, v] = frame.along(floor.up, Vector.zero())
-  hull = Hull(cloud.offsets.map(point => vec2(u.dot(point), v.dot(point)) + grain))
+  hull = Hull(cloud.offsets.map(point => coarsened(vec2(u.dot(point), v.dot(point)))))
   is_level = floor.is_square_to_axes()
   side = best_side(hull, is_level, cloud.rounding)
   if is_level and side == unturned { return frame.upright }
@@ -58,9 +54,9 @@ fn smallest_footprints(hull: Hull, is_level: Bool, rounding: F64) -> List<Footpr
   if hull.edges.is_empty() { return [] }
 
   var tied = List<Footprint>(), most_area = F64.infinity()
-  if is_level { tied.push(hull.footprint(unturned)) }
+  if is_level { tied.push(footprint_along(hull, unturned)) }
   for edge in hull.edges {
-    footprint = hull.footprint(edge.normalize() else continue)
+    footprint = footprint_along(hull, edge.normalize() else continue)
     slack = max(footprint.area * resolution, footprint.length * rounding)
     most_area = min(most_area, footprint.area + slack)
     if footprint.area <= most_area { tied.push(footprint) }
@@ -70,37 +66,9 @@ fn smallest_footprints(hull: Hull, is_level: Bool, rounding: F64) -> List<Footpr
   tied
 }
 
-fn Hull.footprint(self, side: Point) -> Footprint {
-  require not @edges.is_empty()
+fn footprint_along(hull: Hull, side: Point) -> Footprint {
+  require not hull.edges.is_empty()
 
-  (along, across) = (@width(side), @width(side.perpendicular()))
+  (along, across) = (hull.width_by_halving(side), hull.width_by_halving(side.perpendicular()))
   Footprint { side, length: max(along, across), area: along * across }
-}
-
-// A convex hull, counterclockwise from its leftmost corner. Edge i leaves corner i, and the upper
-// half begins at the corner `rightmost`.
-type Hull { corners: List<Point>, edges: List<Point>, rightmost: Size }
-  where rightmost <= edges.size and edges.size == corners.size
-
-fn Hull.new(take points: List<Point>) -> Hull {
-  (lower, upper) = outline.hull_halves(points)
-  corners = lower + upper
-  edges = List.filled_by(corners.size, i => corners[(i + 1) % corners.size] - corners[i])
-  Hull { corners, edges, rightmost: lower.size }
-}
-
-fn Hull.width(self, direction: Point) -> F64 {
-  require not @edges.is_empty()
-
-  direction.dot(@farthest(direction) - @farthest(-direction))
-}
-
-// In the half that faces this way, the edges lead along the direction and then back. This goes by
-// the edges and not by the corners' heights, which rounding can make level where corners are close.
-fn Hull.farthest(self, direction: Point) -> Point {
-  require not @edges.is_empty()
-
-  (start, end) = if direction.y < 0.0 { (0, @rightmost) } else { (@rightmost, @edges.size) }
-  leading = @edges[start..end].partition_point(edge => edge.dot(direction) > 0.0)
-  @corners[(start + leading) % @corners.size]
 }
