@@ -7,13 +7,11 @@ import ./sampling
 import ./spread
 import ./turns
 
-// The search isn't proved to keep its axes square, so it only proposes. No cloud is known whose
-// proposal is turned down, and boxes.tests looks for one.
+// No cloud is known whose proposal is turned down, and boxes.tests looks for one.
 pub fn best_frame(cloud: Cloud) -> Frame {
   claim frame.is_square(result)
 
-  proposed = propose(cloud)
-  if frame.is_square(proposed) { proposed } else { frame.upright }
+  frame.square_or_upright(propose(cloud))
 }
 
 fn propose(cloud: Cloud) -> Frame {

@@ -9,52 +9,48 @@ import ../shapes/frame { Frame, Vector }
 import ./cloud { Cloud }
 import ./hull { Hull, Point, coarsened }
 
-// As in boxes.stet, the search only proposes. No cloud is known whose proposal is turned down, and
-// tests/standing.tests would see one as a box that isn't along up.
-pub fn best_frame(cloud: Cloud, floor: Plane) -> Frame {
-  claim frame.is_square(result)
-
-  proposed = propose(cloud, floor)
-  if frame.is_square(proposed) { proposed } else { frame.upright }
-}
-
 // Areas or lengths tie if they're this close, as a share of their size, or if moving a side by the
 // cloud's rounding would make up the difference.
 const resolution = 1e-12
 
-// On a level floor, this is a side of the upright box.
-const unturned = vec2(1.0, 0.0)
-
-fn propose(cloud: Cloud, floor: Plane) -> Frame {
-  [_, u, v] = frame.along(floor.up, Vector.zero())
-  hull = Hull(cloud.offsets.map(point => coarsened(vec2(u.dot(point), v.dot(point)))))
-  is_level = floor.is_square_to_axes()
-  side = best_side(hull, is_level, cloud.rounding)
-  if is_level and side == unturned { return frame.upright }
-  frame.nearest_upright(frame.along(floor.up, u * side.x + v * side.y))
-}
+// The first of the two axes that the points' shadows on the floor are measured along. On a level
+// floor, it's x, y or z.
+const first_axis = vec2(1.0, 0.0)
 
 // A rectangle around a hull. `side` is a unit vector along either side, and `length` is the longer.
 data Footprint { side: Point, length: F64, area: F64 }
 
-// Returns a unit vector along one side of the shortest of the smallest footprints. If lengths tie
-// too, the upright box wins on a level floor, and otherwise the least area does.
-fn best_side(hull: Hull, is_level: Bool, rounding: F64) -> Point {
-  var tied = smallest_footprints(hull, is_level, rounding)
-  shortest = tied.min_by(footprint => footprint.length) else return unturned
-  most_length = shortest.length + max(shortest.length * resolution, rounding)
-  tied.retain(footprint => footprint.length <= most_length)
+// A side of the best footprint, and the most that another can measure and still tie with it.
+data Winner { side: Point, most_area: F64, most_length: F64 }
 
-  if is_level and tied.any(footprint => footprint.side == unturned) { return unturned }
-  tied.min_by(footprint => footprint.area)?.side else unturned
+// No cloud is known whose proposal is turned down, and tests/standing.tests would see one as a box
+// that isn't along up.
+pub fn best_frame(cloud: Cloud, floor: Plane) -> Frame {
+  claim frame.is_square(result)
+
+  frame.square_or_upright(propose(cloud, floor))
 }
 
-// Returns those that tie for the least area. Each lies on an edge, or is the upright box's.
-fn smallest_footprints(hull: Hull, is_level: Bool, rounding: F64) -> List<Footprint> {
-  if hull.edges.is_empty() { return [] }
+fn propose(cloud: Cloud, floor: Plane) -> Frame {
+  [_, u, v] = frame.along(floor.up, Vector.zero())
+  hull = Hull(cloud.offsets.map(point => coarsened(vec2(u.dot(point), v.dot(point)))))
+  winner = best_footprint(hull, cloud.rounding)
+  if floor.is_square_to_axes() and is_upright_as_good(hull, winner) { return frame.upright }
 
+  side = winner?.side else first_axis
+  frame.nearest_upright(frame.along(floor.up, u * side.x + v * side.y))
+}
+
+// Of the footprints along the hull's edges that tie for the least area, the shortest wins. If
+// lengths tie too, the least area does. There's no winner if the shadow is a single spot, which has
+// no edge.
+fn best_footprint(hull: Hull, rounding: F64) -> Winner? {
+  claim if result is not none { not hull.edges.is_empty() }
+
+  if hull.edges.is_empty() { return none }
+
+  // A footprint that's already too large isn't kept, since there may be a million.
   var tied = List<Footprint>(), most_area = F64.infinity()
-  if is_level { tied.push(footprint_along(hull, unturned)) }
   for edge in hull.edges {
     footprint = footprint_along(hull, edge.normalize() else continue)
     slack = max(footprint.area * resolution, footprint.length * rounding)
@@ -63,7 +59,21 @@ fn smallest_footprints(hull: Hull, is_level: Bool, rounding: F64) -> List<Footpr
   }
 
   tied.retain(footprint => footprint.area <= most_area)
-  tied
+  shortest = try tied.min_by(footprint => footprint.length)
+  most_length = shortest.length + max(shortest.length * resolution, rounding)
+  tied.retain(footprint => footprint.length <= most_length)
+
+  best = try tied.min_by(footprint => footprint.area)
+  Winner { side: best.side, most_area, most_length }
+}
+
+// Whether turning the box would gain nothing. It's for a level floor, where the upright box stands.
+fn is_upright_as_good(hull: Hull, winner: Winner?) -> Bool {
+  require winner is none or not hull.edges.is_empty()
+
+  turned = winner else return true
+  upright = footprint_along(hull, first_axis)
+  upright.area <= turned.most_area and upright.length <= turned.most_length
 }
 
 fn footprint_along(hull: Hull, side: Point) -> Footprint {

@@ -83,6 +83,13 @@ pub fn stands_square(axis: Vector, second: Vector, third: Vector) -> Bool {
     and axis.dot(third).abs() <= 1e-13
 }
 
+// The searches aren't proved to keep their axes square, so they only propose, and this decides.
+pub fn square_or_upright(proposed: Frame) -> Frame {
+  claim is_square(result)
+
+  if is_square(proposed) { proposed } else { upright }
+}
+
 // A box has 24 frames, which only differ in how its edges are named. This returns the one that's
 // the smallest turn from upright.
 pub fn nearest_upright(frame: Frame) -> Frame {
