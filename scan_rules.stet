@@ -173,7 +173,7 @@ spec fn is_snapped_on(
     if are_picked(own, thing.indexes, positions)
         and Survey(own, tolerance) returns survey
         and survey.standing_box(floor, 0.0) returns plain {
-      if floor.is_square_to_axes() and snaps(plain, snap_angle) {
+      if floor.is_level() and snaps(plain, snap_angle) {
         identical(fit, thing.comparison.upright_box)
       } else {
         fit.shape.renumbers(plain, thing.indexes)

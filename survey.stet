@@ -55,7 +55,7 @@ fn Survey.standing_box(self, floor: Plane, snap_angle: SnapAngle) -> Cuboid {
   claim wraps(result, @positions)
 
   box = cuboid.around(@positions, @cloud.origin, footprint.best_frame(@cloud, floor))
-  if floor.is_square_to_axes() { @snapped(box, snap_angle) } else { box }
+  if floor.is_level() { @snapped(box, snap_angle) } else { box }
 }
 
 fn Survey.snapped(self, box: Cuboid, snap_angle: SnapAngle) -> Cuboid {

@@ -54,7 +54,7 @@ proof fn floor_is_level(floor: Floor, axis: Axis, is_forward: Bool) {
     else => vec3(0.0, 0.0, sign)
   }
 
-  claim plane_of(floor) is some(plane) and identical(plane.up, along) and plane.is_square_to_axes()
+  claim plane_of(floor) is some(plane) and identical(plane.up, along) and plane.is_level()
 
   // No earlier axis is taken, since two numbers can't each be a small share of the other.
   one_ratio_is_large(floor.up.x, floor.up.y)

@@ -77,7 +77,7 @@ proof fn standing_box_snaps(
   }
 
   prove if survey.standing_box(floor, 0.0) returns plain {
-    is_snapped = floor.is_square_to_axes() and snaps(plain, snap_angle)
+    is_snapped = floor.is_level() and snaps(plain, snap_angle)
     identical(box, if is_snapped { survey.upright_box } else { plain })
   }
 }

@@ -5,7 +5,7 @@
 // ends.
 
 import math { pi }
-import ../shapes/capsule
+import ../shapes/capsule { max_end }
 import ../shapes/cuboid { Cuboid }
 import ../shapes/frame { Vector }
 import ../shapes/ranges { is_within }
@@ -31,10 +31,10 @@ data Segment { start: Vector, end: Vector }
 pub fn best_ends(cloud: Cloud, box: Cuboid) -> (Vector, Vector) {
   proved require is_within(cloud.origin, 1e100)
 
-  claim is_within(result.0, 1e104) and is_within(result.1, 1e104)
+  claim is_within(result.0, max_end) and is_within(result.1, max_end)
 
   (start, end) = propose(cloud, box)
-  if is_within(start, 1e104) and is_within(end, 1e104) { return (start, end) }
+  if is_within(start, max_end) and is_within(end, max_end) { return (start, end) }
   (cloud.origin, cloud.origin)
 }
 
@@ -87,13 +87,13 @@ fn descend(start: Segment, points: [Vector], rounding: F64) -> Segment {
   (unit, start_room) = (radius(start, points), room(start, points, rounding))
   best = descent.minimize(nudge, 0.02, amounts => {
     segment = start.moved(amounts, unit)
-    (fraction, gap) = widest_gap(segment, points)
+    (fraction, outward) = farthest_out(segment, points)
     span = segment.end - segment.start
-    (length, reach) = (span.length(), max(gap.length(), rounding))
+    (length, reach) = (span.length(), max(outward.length(), rounding))
 
     // These are how the volume grows as the segment stretches, and as it draws near that point.
     stretching = span.normalize_or_zero() * (pi * reach * reach)
-    nearing = gap.normalize_or_zero() * (-2.0 * pi * reach * (length + 2.0 * reach))
+    nearing = outward.normalize_or_zero() * (-2.0 * pi * reach * (length + 2.0 * reach))
     at_start = (nearing * (1.0 - fraction) - stretching) * (unit / start_room)
     at_end = (nearing * fraction + stretching) * (unit / start_room)
     Slope {
@@ -122,11 +122,11 @@ fn room(segment: Segment, points: [Vector], rounding: F64) -> F64 {
 fn radius(segment: Segment, points: [Vector]) -> F64 {
   require not points.is_empty()
 
-  widest_gap(segment, points).1.length()
+  farthest_out(segment, points).1.length()
 }
 
 // Returns what `capsule.nearest` does, for the point that's farthest from the segment.
-fn widest_gap(segment: Segment, points: [Vector]) -> (F64, Vector) {
+fn farthest_out(segment: Segment, points: [Vector]) -> (F64, Vector) {
   require not points.is_empty()
 
   (start, end) = (segment.start, segment.end)
@@ -146,10 +146,10 @@ fn supports(segment: Segment, points: [Vector]) -> List<Vector> {
   for index, point in points {
     invariant index == 0 or any found in farthest { found is not none }
 
-    (fraction, gap) = capsule.nearest(point, segment.start, segment.end)
+    (fraction, outward) = capsule.nearest(point, segment.start, segment.end)
     band = Int(fraction > 0.0) + Int(fraction > 0.5) + Int(fraction >= 1.0)
-    region = band * 4 + Int(side.dot(gap) > 0.0) * 2 + Int(up.dot(gap) > 0.0)
-    reach = gap.length_squared()
+    region = band * 4 + Int(side.dot(outward) > 0.0) * 2 + Int(up.dot(outward) > 0.0)
+    reach = outward.length_squared()
     if farthest[region] is none or reach > reaches[region] {
       (farthest[region], reaches[region]) = (some(point), reach)
     }

@@ -35,7 +35,7 @@ fn propose(cloud: Cloud, floor: Plane) -> Frame {
   [_, u, v] = frame.along(floor.up, Vector.zero())
   hull = Hull(cloud.offsets.map(point => coarsened(vec2(u.dot(point), v.dot(point)))))
   winner = best_footprint(hull, cloud.rounding)
-  if floor.is_square_to_axes() and is_upright_as_good(hull, winner) { return frame.upright }
+  if floor.is_level() and is_upright_as_good(hull, winner) { return frame.upright }
 
   side = winner?.side else first_axis
   frame.nearest_upright(frame.along(floor.up, u * side.x + v * side.y))

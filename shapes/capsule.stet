@@ -7,6 +7,11 @@ import ./zeros { have_same_positions }
 
 part proofs/distances
 
+// The largest coordinate that a capsule's end may have. An end needn't lie among the points, so
+// this is well beyond their limit of 1e100. It's still small enough that the square of a distance
+// from an end can't overflow, as proofs/distances.stet shows. Its exact value doesn't matter.
+pub const max_end = 1e104
+
 // Everything within `radius` of the segment from `start` to `end`. If those are equal, it's a ball.
 pub type Capsule { pub readonly start: Vector, pub readonly end: Vector, pub readonly radius: F64 }
 
@@ -15,7 +20,7 @@ pub type Capsule { pub readonly start: Vector, pub readonly end: Vector, pub rea
 pub fn around(points: [Vector], start: Vector, end: Vector) -> Capsule {
   require not points.is_empty()
   proved require every point in points { is_within(point, 1e100) }
-  proved require is_within(start, 1e104), is_within(end, 1e104)
+  proved require is_within(start, max_end), is_within(end, max_end)
 
   claim every point in points { result.contains(point) }
   claim identical(result.start, start) and identical(result.end, end)

@@ -40,6 +40,6 @@ fn dwarfs(large: F64, small: F64) -> Bool { small.abs() / large.abs() <= 1e-14 }
 pub fn Plane.height(self, point: Vector) -> F64 { @up.dot(point - @spot) }
 
 // Whether up is along x, y or z, so that an upright box stands on the floor.
-pub fn Plane.is_square_to_axes(self) -> Bool {
+pub fn Plane.is_level(self) -> Bool {
   Int(@up.x != 0.0) + Int(@up.y != 0.0) + Int(@up.z != 0.0) == 1
 }
