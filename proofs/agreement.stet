@@ -9,12 +9,12 @@ fn comparison_has_the_boxes(
 ) -> ProofOnly<Bool> fails Problem {
   claim if succeeds { result }
 
-  fits = compare(points, itself, tolerance, snap_angle)
-  upright = fit_upright_box(points, itself)
-  prove identical(fits.upright_box.shape, upright)
   tilted = fit_box(points, itself, tolerance, snap_angle)
   spec survey = Survey(positions_of(points, itself), tolerance)
   prove identical(tilted, survey.box_fit(survey.tilted_box(snap_angle)))
+  upright = fit_upright_box(points, itself)
+  prove identical(upright, survey.upright_box)
+  fits = compare(points, itself, tolerance, snap_angle)
   proof_only(identical(fits.upright_box.shape, upright) and identical(fits.tilted_box, tilted))
 }
 
