@@ -15,6 +15,9 @@ fn comparison_has_the_boxes(
   upright = fit_upright_box(points, itself)
   prove identical(upright, survey.upright_box)
   fits = compare(points, itself, tolerance, snap_angle)
+
+  // All three calls start from the same survey.
+  prove identical(fits, survey.comparison(snap_angle))
   proof_only(identical(fits.upright_box.shape, upright) and identical(fits.tilted_box, tilted))
 }
 
