@@ -76,7 +76,8 @@ fn is_upright_as_good(hull: Hull, winner: Winner?) -> Bool {
   upright.area <= turned.most_area and upright.length <= turned.most_length
 }
 
-fn footprint_along(hull: Hull, side: Point) -> Footprint {
+// This is inline since it runs for every edge, and a hull may have a million.
+inline fn footprint_along(hull: Hull, side: Point) -> Footprint {
   require not hull.edges.is_empty()
 
   (along, across) = (hull.width_by_halving(side), hull.width_by_halving(side.perpendicular()))

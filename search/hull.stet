@@ -19,30 +19,42 @@ pub type Point = Vec2<F64>
 pub type Hull { corners: List<Point>, pub readonly edges: List<Point>, rightmost: Size }
   where rightmost <= edges.size and edges.size == corners.size
 
-// This is Andrew's monotone chain.
 pub fn Hull.new(take points: List<Point>) -> Hull {
-  points.sort_by(point => (point.x, point.y))
-  var corners = half_hull(points)
-  rightmost = corners.size
-  points.reverse()
-  corners.extend(half_hull(points))
+  (corners, rightmost) = corners_of(points)
   edges = List.filled_by(corners.size, i => corners[(i + 1) % corners.size] - corners[i])
   Hull { corners, edges, rightmost }
 }
 
+// Returns the corners, by Andrew's monotone chain, and the index of the rightmost.
+fn corners_of(take points: List<Point>) -> (List<Point>, Size) {
+  claim result.1 <= result.0.size
+
+  var corners = List<Point>()
+  points.sort_by(point => (point.x, point.y))
+  add_half(edit corners, points)
+  rightmost = corners.size
+  points.reverse()
+  add_half(edit corners, points)
+  (corners, rightmost)
+}
+
 // The last point is left off, since it begins the other half.
-fn half_hull(sorted: [Point]) -> List<Point> {
-  var chain = List<Point>()
+fn add_half(edit chain: List<Point>, sorted: [Point]) {
+  claim chain.size >= (old chain).size
+
+  start = chain.size
   for point in sorted {
-    while chain.size >= 2 and not turns_left(chain[chain.size - 2], chain[chain.size - 1], point) {
+    invariant chain.size >= start
+
+    while chain.size >= start + 2
+        and not turns_left(chain[chain.size - 2], chain[chain.size - 1], point) {
       _ = chain.pop()
     }
 
     chain.push(point)
   }
 
-  _ = chain.pop()
-  chain
+  if chain.size > start { _ = chain.pop() }
 }
 
 fn turns_left(a: Point, b: Point, c: Point) -> Bool { (b - a).cross(c - b) > 0.0 }
