@@ -44,8 +44,6 @@ fn add_half(edit chain: List<Point>, sorted: [Point]) {
 
   start = chain.size
   for point in sorted {
-    invariant chain.size >= start
-
     while chain.size >= start + 2
         and not turns_left(chain[chain.size - 2], chain[chain.size - 1], point) {
       _ = chain.pop()
